@@ -1,15 +1,17 @@
 // Exact numbers of any size. They are fractions and not decimals, because some conversions between
 // decimals never end: 1 psi in bar, 70 °F in °C, or a rating between two listed temperatures.
 import big { Integer }
+import ./fraction { Fraction }
 
 // The fraction isn't reduced, so `==` compares spellings. Compare values with `equals`.
 pub type Number { pub readonly numerator: Integer, pub readonly denominator: Integer }
   claim @denominator.value() > 0
 
-// The order of fractions, in the unbounded arithmetic of claims.
-pub spec fn at_most(a: Number, b: Number) -> Bool {
-  a.numerator.value() * b.denominator.value() <= b.numerator.value() * a.denominator.value()
+pub spec fn Number.exact(self) -> Fraction {
+  Fraction { top: @numerator.value(), bottom: @denominator.value() }
 }
+
+pub spec fn at_most(a: Number, b: Number) -> Bool { a.exact().at_most(b.exact()) }
 
 pub spec fn same(a: Number, b: Number) -> Bool { at_most(a, b) and at_most(b, a) }
 
@@ -48,6 +50,8 @@ pub fn Number.abs(self) -> Number {
 }
 
 pub fn Number.plus(self, other: Number) -> Number {
+  claim result.exact() == @exact().plus(other.exact())
+
   Number {
     numerator: @numerator.mul(other.denominator).add(other.numerator.mul(@denominator)),
     denominator: @denominator.mul(other.denominator),
@@ -57,6 +61,8 @@ pub fn Number.plus(self, other: Number) -> Number {
 pub fn Number.minus(self, other: Number) -> Number { @plus(other.negated()) }
 
 pub fn Number.times(self, other: Number) -> Number {
+  claim result.exact() == @exact().times(other.exact())
+
   Number {
     numerator: @numerator.mul(other.numerator),
     denominator: @denominator.mul(other.denominator),
