@@ -1,0 +1,108 @@
+// Reads the ways that catalogs write an amount and its tolerance. What could mean two things is
+// refused, since a wrong guess could offer a part that doesn't fit.
+import scan { Scanner }
+import ./interval { Interval }
+import ./number { Number }
+import ./terms { Term, Unreadable }
+import ./units { Measure, Unit }
+
+pub type Amount = single(Number) | range(Interval)
+
+// `assumed` is the unit of a number that's written without one, and results are in `wanted`.
+pub data Units { assumed: Unit?, wanted: Unit }
+
+// Two deviations from a nominal size, in either order.
+type Tolerance { first: Term, second: Term }
+
+pub fn read_amount(text: Str, in_units: Units) -> Amount {
+  plain_text = text.replace("\u{2212}", "-").replace("\u{2013}", "-").replace("\u{a0}", " ")
+  measure = in_units.wanted.measure
+  var scanner = scan.new(plain_text)
+  _ = scanner.eat_token("Ø") or scanner.eat_token("⌀")
+  first = terms.eat(edit scanner, measure) else fail Unreadable { reason: "isn't a number" }
+
+  if is_finished(scanner) {
+    return :single(first.level(in_units.assumed, in_units.wanted))
+  }
+
+  if parse_tolerance(scanner.rest, measure) is some(tolerance) {
+    return :range(apply_tolerance(first, tolerance, in_units))
+  }
+
+  :range(read_other_limit(edit scanner, first, in_units))
+}
+
+fn is_finished(scanner: Scanner) -> Bool { scanner.rest.is_blank() }
+
+// Parses "±0.1", "+0.02/-0.01" or "0 -10 um".
+fn parse_tolerance(text: Str, measure: Measure) -> Tolerance? {
+  var scanner = scan.new(text)
+  if scanner.eat_token("±") or scanner.eat_token("+/-") or scanner.eat_token("+-") {
+    size = try terms.eat(edit scanner, measure)
+    if size.has_sign or not is_finished(scanner) { return none }
+    return Tolerance { first: size, second: Term { ..size, amount: size.amount.negated() } }
+  }
+
+  // "1 000 000" is a million, and not 1 with two deviations of zero.
+  if text.starts_with(" 00") { return none }
+
+  first = try terms.eat(edit scanner, measure)
+  _ = scanner.eat_token("/")
+  second = try terms.eat(edit scanner, measure)
+  if not (is_deviation(first) and is_deviation(second) and is_finished(scanner)) { return none }
+  Tolerance { first: first.with_suffix_of(second), second: second.with_suffix_of(first) }
+}
+
+fn is_deviation(term: Term) -> Bool { term.has_sign or term.amount.sign() == 0 }
+
+fn apply_tolerance(nominal: Term, tolerance: Tolerance, in_units: Units) -> Interval {
+  // In a column of millimeters, "1 ±0.001 in" is probably an inch and "25 ±10 um" is 25 mm.
+  trailing = tolerance.second.unit()
+  if nominal.suffix is none and trailing is some(written) and in_units.assumed is some(assumed) {
+    if written != assumed {
+      fail Unreadable { reason: "needs a unit on its nominal value, as its tolerance has another" }
+    }
+  }
+
+  unit = nominal.unit() else in_units.assumed else trailing
+  size = nominal.level(unit, in_units.wanted)
+  Interval.between(
+    size.plus(tolerance.first.deviation(size, unit, in_units.wanted)),
+    size.plus(tolerance.second.deviation(size, unit, in_units.wanted)),
+  )
+}
+
+// Reads the rest of "24.99 to 25.01", "24.99-25.01" or "1.0000/0.9995".
+fn read_other_limit(edit scanner: Scanner, first: Term, in_units: Units) -> Interval {
+  unknown = Unreadable { reason: "isn't a known way to write {in_units.wanted.measure.noun}" }
+
+  // "25 -0.1" is probably a lone deviation, and "-40 -10" may end at 10 or at -10.
+  if scanner.rest.starts_with(" -") and not scanner.rest.starts_with(" - ") { fail unknown }
+
+  // ".1...5" may end at 5 or at .5.
+  if scanner.text.starts_with(".") and scanner.rest.starts_with("...") { fail unknown }
+
+  separator = eat_separator(edit scanner) else fail unknown
+  second = terms.eat(edit scanner, in_units.wanted.measure) else fail unknown
+  if not is_finished(scanner) { fail unknown }
+  a = first.with_suffix_of(second).level(in_units.assumed, in_units.wanted)
+  b = second.with_suffix_of(first).level(in_units.assumed, in_units.wanted)
+  if separator != "/" {
+    return Interval.of(a, b) else fail Unreadable { reason: "has its limits the wrong way round" }
+  }
+
+  // A slash also separates alternatives, such as the speeds for grease and for oil.
+  are_size_limits = in_units.wanted.measure == :length and first.form == :decimal
+  if not (are_size_limits or (first.has_sign and second.has_sign)) { fail unknown }
+  Interval.between(a, b)
+}
+
+const limit_separators: List<Text> = ["...", "..", "…", "to", "~", "-", "/"]
+
+fn eat_separator(edit scanner: Scanner) -> Text? {
+  for separator in limit_separators {
+    if scanner.eat_token(separator) { return separator }
+  }
+
+  none
+}

@@ -1,0 +1,84 @@
+// Reads a cell from a column in `assumed`, and writes what it means in `wanted`.
+fn meaning(text: Str, assumed: Unit? = :millimeter, wanted: Unit = :millimeter) -> Text {
+  match read_amount(text, Units { assumed, wanted }) {
+    :single(amount) => "just {amount.text()}"
+    :range(limits) => limits.text()
+  }
+}
+
+test "a number alone has no tolerance" {
+  expect meaning(each("25", "25.000 mm", "2.5cm", "Ø25")) == "just 25"
+  expect meaning(each("1 1/4", "1-1/4", "1.25\"", "1-1/4 inches"), :inch) == "just 31.75"
+  expect meaning(each("5/8", ".625"), :inch) == "just 15.875"
+  expect meaning("70", none, :number) == "just 70"
+}
+
+test "a tolerance to both sides" {
+  text = each("25 ±0.1", "25+/-.1", "25 +- 0.1 mm", "25 mm ±100 µm", "25 ±0.4%")
+  expect meaning(text) == "24.9 to 25.1"
+  expect meaning("1 ±0.001 in", none) == "25.3746 to 25.4254"
+  expect meaning("1 in ±1/64") == "25.003125 to 25.796875"
+}
+
+test "two deviations, in either order" {
+  text = each("25 +0.02/-0.01", "25 -0.01/+0.02", "25+0.02-0.01", "25 mm +20/\u{2212}10 um")
+  expect meaning(text) == "24.99 to 25.02"
+  expect meaning(each("25 0/-0.01", "25 +0 -0.01", "25 -0.01/0")) == "24.99 to 25"
+  expect meaning("25 +0.3/+0.15") == "25.15 to 25.3"
+  expect meaning("200 +5/-10%") == "180 to 210"
+}
+
+test "two limits" {
+  text = each("24.9..25.1", "24.9...25.1", "24.9 to 25.1", "24.9-25.1", "24.9 ~ 25.1", "25.1/24.9")
+  expect meaning(text) == "24.9 to 25.1"
+  expect meaning("1/4-1/2", :inch) == "6.35 to 12.7"
+  expect meaning("1 to 2 in") == "25.4 to 50.8"
+}
+
+test "a temperature's tolerance is a difference" {
+  expect meaning("212 ±9", :fahrenheit, :celsius) == "95 to 105"
+  text = each("-40 to 212 °F", "-40/+100", "-40 - 100", "-40 F..100 C")
+  expect meaning(text, :celsius, :celsius) == "-40 to 100"
+}
+
+test "what could mean two things is refused" {
+  text = each("25 -0.1", "25-0.1", "25 +0.1", "25 0.1", "25 2/15", "25 1/2", "25/26", "1 ±0.001 in")
+  expect meaning(text) fails Unreadable { .. }
+  expect meaning(each("25 ±10 um", ".1...5", "25 ±-1", "25 21/0", "1 000 000")) fails Unreadable {
+    ..,
+  }
+
+  expect meaning(each("-40 -10", "100 ±5%"), :celsius, :celsius) fails Unreadable { .. }
+  expect meaning("14.8/7.8", :kilonewton, :newton) fails Unreadable { .. }
+  expect meaning("25", none) fails Unreadable { reason: "has no unit" }
+}
+
+test "what isn't a length is refused" {
+  text = each("", "wide", "25 N", "25 MM", "25 m6", "25%", "1,5", "2.5E+1", "25 ±", "25 max", "1/0")
+  expect meaning(text) fails Unreadable { .. }
+}
+
+type Micrometers = Int where -999 <= it <= 999
+
+test "deviations give the limits that whole numbers do" (
+  size: u16,
+  a: Micrometers,
+  b: Micrometers,
+) {
+  text = "{size} mm {signed(a)}/{signed(b)} um"
+  expected = Interval.between(Number(Int(size) * 1000 + a), Number(Int(size) * 1000 + b))
+  expect meaning(text, none, :micrometer) == expected.text()
+}
+
+fn signed(n: Int) -> Text {
+  if n > 0 { "+{n}" } else { "{n}" }
+}
+
+const pieces: List<Text> = [
+  "0", "1", "25", ".", "..", "/", "-", "+", "±", " ", "in", "%", "F", "64", "h7", "é", "//", "#",
+]
+
+test "any jumble is read or refused" (picks: List<u8>, wanted: Unit) {
+  text = picks.map(pick => pieces[Int(pick) % pieces.size]).join("")
+  _ = meaning(text, assumed: wanted, wanted: wanted) catch Unreadable(_) { "refused" }
+}
