@@ -35,3 +35,71 @@ pub proof fn scaling_keeps_sign(n: Int, factor: Int) {
 
   claim (n * factor >= 0) == (n >= 0)
 }
+
+pub proof fn order_is_transitive(a: Fraction, b: Fraction, c: Fraction) {
+  claim if a.at_most(b) and b.at_most(c) { a.at_most(c) }
+}
+
+// If the line m × t + c is under the line n × t + d at `low` and `high`, it's under it in between.
+pub proof fn lines_keep_order(
+  m: Fraction,
+  c: Fraction,
+  n: Fraction,
+  d: Fraction,
+  low: Fraction,
+  t: Fraction,
+  high: Fraction,
+) {
+  claim if low.at_most(t)
+      and t.at_most(high)
+      and m.times(low).plus(c).at_most(n.times(low).plus(d))
+      and m.times(high).plus(c).at_most(n.times(high).plus(d)) {
+    m.times(t).plus(c).at_most(n.times(t).plus(d))
+  }
+
+  slope = (n.top * m.bottom - m.top * n.bottom) * c.bottom * d.bottom
+  intercept = (d.top * c.bottom - c.top * d.bottom) * m.bottom * n.bottom
+  gap_is_a_line(m, c, n, d, low, slope, intercept)
+  gap_is_a_line(m, c, n, d, t, slope, intercept)
+  gap_is_a_line(m, c, n, d, high, slope, intercept)
+  line_stays_positive(slope, intercept, low, t, high)
+}
+
+proof fn gap_is_a_line(
+  m: Fraction,
+  c: Fraction,
+  n: Fraction,
+  d: Fraction,
+  t: Fraction,
+  slope: Int,
+  intercept: Int,
+) {
+  require slope == (n.top * m.bottom - m.top * n.bottom) * c.bottom * d.bottom
+  require intercept == (d.top * c.bottom - c.top * d.bottom) * m.bottom * n.bottom
+
+  claim m.times(t).plus(c).at_most(n.times(t).plus(d))
+    == (slope * t.top + intercept * t.bottom >= 0)
+
+  scaling_keeps_sign(slope * t.top + intercept * t.bottom, t.bottom)
+}
+
+proof fn line_stays_positive(
+  slope: Int,
+  intercept: Int,
+  low: Fraction,
+  t: Fraction,
+  high: Fraction,
+) {
+  claim if low.at_most(t)
+      and t.at_most(high)
+      and slope * low.top + intercept * low.bottom >= 0
+      and slope * high.top + intercept * high.bottom >= 0 {
+    slope * t.top + intercept * t.bottom >= 0
+  }
+
+  if slope >= 0 {
+    scaling_keeps_sign(slope * t.top + intercept * t.bottom, low.bottom)
+  } else {
+    scaling_keeps_sign(slope * t.top + intercept * t.bottom, high.bottom)
+  }
+}

@@ -2,6 +2,7 @@
 // refused, since a wrong guess could offer a part that doesn't fit.
 import scan { Scanner }
 import ./interval { Interval }
+import ./iso286
 import ./number { Number }
 import ./terms { Term, Unreadable }
 import ./units { Measure, Unit }
@@ -11,8 +12,8 @@ pub type Amount = single(Number) | range(Interval)
 // `assumed` is the unit of a number that's written without one, and results are in `wanted`.
 pub data Units { assumed: Unit?, wanted: Unit }
 
-// Two deviations from a nominal size, in either order.
-type Tolerance { first: Term, second: Term }
+// The two deviations may come in either order.
+type Tolerance = deviations(Term, Term) | class(iso286.Class)
 
 pub fn read_amount(text: Str, in_units: Units) -> Amount {
   plain_text = text.replace("\u{2212}", "-").replace("\u{2013}", "-").replace("\u{a0}", " ")
@@ -34,13 +35,15 @@ pub fn read_amount(text: Str, in_units: Units) -> Amount {
 
 fn is_finished(scanner: Scanner) -> Bool { scanner.rest.is_blank() }
 
-// Parses "±0.1", "+0.02/-0.01" or "0 -10 um".
+// Parses "±0.1", "+0.02/-0.01", "0 -10 um" or "H7".
 fn parse_tolerance(text: Str, measure: Measure) -> Tolerance? {
+  if measure == :length and iso286.Class.parse(text.trim()) is some(class) { return :class(class) }
+
   var scanner = scan.new(text)
   if scanner.eat_token("±") or scanner.eat_token("+/-") or scanner.eat_token("+-") {
     size = try terms.eat(edit scanner, measure)
     if size.has_sign or not is_finished(scanner) { return none }
-    return Tolerance { first: size, second: Term { ..size, amount: size.amount.negated() } }
+    return :deviations(size, Term { ..size, amount: size.amount.negated() })
   }
 
   // "1 000 000" is a million, and not 1 with two deviations of zero.
@@ -50,14 +53,28 @@ fn parse_tolerance(text: Str, measure: Measure) -> Tolerance? {
   _ = scanner.eat_token("/")
   second = try terms.eat(edit scanner, measure)
   if not (is_deviation(first) and is_deviation(second) and is_finished(scanner)) { return none }
-  Tolerance { first: first.with_suffix_of(second), second: second.with_suffix_of(first) }
+  :deviations(first.with_suffix_of(second), second.with_suffix_of(first))
 }
 
 fn is_deviation(term: Term) -> Bool { term.has_sign or term.amount.sign() == 0 }
 
 fn apply_tolerance(nominal: Term, tolerance: Tolerance, in_units: Units) -> Interval {
+  match tolerance {
+    :deviations(first, second) => apply_deviations(nominal, first, second, in_units)
+    :class(class) => {
+      limits = class.limits(nominal.level(in_units.assumed, :millimeter))
+        else fail Unreadable { reason: "is outside the sizes that have ISO classes here" }
+      Interval.between(
+        units.convert(limits.low, :millimeter, in_units.wanted),
+        units.convert(limits.high, :millimeter, in_units.wanted),
+      )
+    }
+  }
+}
+
+fn apply_deviations(nominal: Term, first: Term, second: Term, in_units: Units) -> Interval {
   // In a column of millimeters, "1 ±0.001 in" is probably an inch and "25 ±10 um" is 25 mm.
-  trailing = tolerance.second.unit()
+  trailing = second.unit()
   if nominal.suffix is none and trailing is some(written) and in_units.assumed is some(assumed) {
     if written != assumed {
       fail Unreadable { reason: "needs a unit on its nominal value, as its tolerance has another" }
@@ -67,8 +84,8 @@ fn apply_tolerance(nominal: Term, tolerance: Tolerance, in_units: Units) -> Inte
   unit = nominal.unit() else in_units.assumed else trailing
   size = nominal.level(unit, in_units.wanted)
   Interval.between(
-    size.plus(tolerance.first.deviation(size, unit, in_units.wanted)),
-    size.plus(tolerance.second.deviation(size, unit, in_units.wanted)),
+    size.plus(first.deviation(size, unit, in_units.wanted)),
+    size.plus(second.deviation(size, unit, in_units.wanted)),
   )
 }
 

@@ -28,6 +28,13 @@ test "two deviations, in either order" {
   expect meaning("200 +5/-10%") == "180 to 210"
 }
 
+test "an ISO class" {
+  expect meaning(each("47 H8", "47H8", "4.7 cm H8")) == "47 to 47.039"
+  expect meaning("1 h6", :inch, :micrometer) == "25387 to 25400"
+  expect meaning(each("600 H7", "25 k6")) fails Unreadable { .. }
+  expect meaning("25 H7", :newton, :newton) fails Unreadable { .. }
+}
+
 test "two limits" {
   text = each("24.9..25.1", "24.9...25.1", "24.9 to 25.1", "24.9-25.1", "24.9 ~ 25.1", "25.1/24.9")
   expect meaning(text) == "24.9 to 25.1"
