@@ -13,8 +13,6 @@ pub spec fn Number.exact(self) -> Fraction {
 
 pub spec fn at_most(a: Number, b: Number) -> Bool { a.exact().at_most(b.exact()) }
 
-pub spec fn same(a: Number, b: Number) -> Bool { at_most(a, b) and at_most(b, a) }
-
 pub fn Number.new(numerator: Int, denominator: Int = 1) -> Number {
   require denominator > 0
 
