@@ -1,0 +1,101 @@
+// How two parts relate, once every rule has been applied in both directions.
+import ./fraction { Fraction }
+import ./rule { Rule, Value, allows }
+
+// A part has a value for each of its family's rules, in the rules' order.
+pub data Part { number: Text, family: Text, values: List<Value> }
+
+pub type Relation = equivalent | ours_replaces_theirs | theirs_replaces_ours | near_miss
+
+pub spec fn can_replace(rules: [Rule], replacement: Part, original: Part) -> Bool {
+  every i in 0..rules.size { allows(rules[i], replacement.values[i], original.values[i]) }
+}
+
+// How many of the first `n` rules stand in the way.
+pub spec fn blocker_count(rules: [Rule], replacement: Part, original: Part, n: Int) -> Int {
+  range_list(0, n).count(i => not allows(rules[i], replacement.values[i], original.values[i]))
+}
+
+// Returns none for two parts that are too far apart to list.
+pub fn relate(rules: [Rule], theirs: Part, ours: Part, max_blockers: Size) -> Relation? {
+  require theirs.values.size == rules.size and ours.values.size == rules.size
+
+  spec forward = can_replace(rules, ours, theirs)
+  spec backward = can_replace(rules, theirs, ours)
+  claim (result == :equivalent) == (forward and backward)
+  claim (result == :ours_replaces_theirs) == (forward and not backward)
+  claim (result == :theirs_replaces_ours) == (backward and not forward)
+  claim (result is not none)
+    == (blocker_count(rules, ours, theirs, rules.size) <= max_blockers
+      or blocker_count(rules, theirs, ours, rules.size) <= max_blockers)
+
+  against_ours = count_blockers(rules, ours, theirs, max_blockers)
+  against_theirs = count_blockers(rules, theirs, ours, max_blockers)
+  match (against_ours, against_theirs) {
+    (some(0), some(0)) => :equivalent
+    (some(0), _) => :ours_replaces_theirs
+    (_, some(0)) => :theirs_replaces_ours
+    (none, none) => none
+    else => :near_miss
+  }
+}
+
+// Gives up, and returns none, as soon as there are more than `limit`.
+fn count_blockers(rules: [Rule], replacement: Part, original: Part, limit: Size) -> Int? {
+  require replacement.values.size == rules.size and original.values.size == rules.size
+
+  claim (result == 0) == can_replace(rules, replacement, original)
+  claim (result is not none) == (blocker_count(rules, replacement, original, rules.size) <= limit)
+
+  var count = 0
+  for i, each_rule in rules {
+    invariant count == blocker_count(rules, replacement, original, i) and count <= limit
+    invariant (count == 0)
+      == every j in 0..i { allows(rules[j], replacement.values[j], original.values[j]) }
+
+    if each_rule.judge(replacement.values[i], original.values[i]).blocks { count += 1 }
+    if count > limit { return none }
+  }
+
+  count
+}
+
+// Returns the positions of the rules that keep `replacement` from replacing `original`.
+pub fn blockers(rules: [Rule], replacement: Part, original: Part) -> List<Int> {
+  require replacement.values.size == rules.size and original.values.size == rules.size
+
+  claim result == range_list(0, rules.size)
+    .filter(i => not allows(rules[i], replacement.values[i], original.values[i]))
+
+  var found = List<Int>()
+  for i, each_rule in rules {
+    if each_rule.judge(replacement.values[i], original.values[i]).blocks { found.push(i) }
+  }
+
+  found
+}
+
+// The harm that must never happen: a customer gets a part on the strength of a blank cell, or one
+// that may be made to a size that the original's drawing forbids.
+pub proof fn an_offer_is_safe(
+  rules: [Rule],
+  theirs: Part,
+  ours: Part,
+  max_blockers: Size,
+  i: Size,
+) {
+  require theirs.values.size == rules.size and ours.values.size == rules.size
+  require i < rules.size and rules[i].is_required
+
+  claim if relate(rules, theirs, ours, max_blockers) is some(:equivalent | :ours_replaces_theirs) {
+    ours.values[i] is not (:missing | :unreadable)
+      and theirs.values[i] is not (:missing | :unreadable)
+      and if rules[i].demand == :fit_within {
+        ours.values[i] is :range(offered)
+          and theirs.values[i] is :range(allowed)
+          and every size: Fraction {
+            if offered.holds(size) { allowed.holds(size) }
+          }
+      }
+  }
+}
