@@ -33,6 +33,14 @@ pub fn read_amount(text: Str, in_units: Units) -> Amount {
   :range(read_other_limit(edit scanner, first, in_units))
 }
 
+// Reads a temperature or a span of them, which has to have its unit, into °C.
+pub fn read_temperatures(text: Str) -> Interval {
+  match read_amount(text, Units { assumed: none, wanted: :celsius }) {
+    :single(temperature) => Interval.point(temperature)
+    :range(span) => span
+  }
+}
+
 fn is_finished(scanner: Scanner) -> Bool { scanner.rest.is_blank() }
 
 // Parses "±0.1", "+0.02/-0.01", "0 -10 um" or "H7".

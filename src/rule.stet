@@ -10,6 +10,8 @@ pub type Value = missing | unreadable | word(Text) | single(Number) | range(Inte
 // What the replacement's value has to do to the original's.
 pub type Demand = equal | fit_within | cover | meet_or_exceed | not_exceed
 
+pub fn Demand.is_for_ratings(self) -> Bool { self is :meet_or_exceed | :not_exceed }
+
 pub data Rule {
   attribute: Text,
   demand: Demand,
