@@ -1,6 +1,7 @@
 // Reads the ways that catalogs write an amount and its tolerance. What could mean two things is
 // refused, since a wrong guess could offer a part that doesn't fit.
 import scan { Scanner }
+import ./curve { Point }
 import ./interval { Interval }
 import ./iso286
 import ./number { Number }
@@ -13,17 +14,20 @@ pub type Amount = single(Number) | range(Interval)
 pub data Units { assumed: Unit?, wanted: Unit }
 
 // The two deviations may come in either order.
-type Tolerance = deviations(Term, Term) | class(iso286.Class)
+pub type Tolerance = deviations(Term, Term) | class(iso286.Class)
 
-pub fn read_amount(text: Str, in_units: Units) -> Amount {
+// `general` is the tolerance of a number that's written without one.
+pub fn read_amount(text: Str, in_units: Units, general: Tolerance? = none) -> Amount {
   plain_text = text.replace("\u{2212}", "-").replace("\u{2013}", "-").replace("\u{a0}", " ")
   measure = in_units.wanted.measure
-  var scanner = scan.new(plain_text)
+  var scanner = scan.new(plain_text.trim())
   _ = scanner.eat_token("Ø") or scanner.eat_token("⌀")
   first = terms.eat(edit scanner, measure) else fail Unreadable { reason: "isn't a number" }
 
   if is_finished(scanner) {
-    return :single(first.level(in_units.assumed, in_units.wanted))
+    tolerance = general else return :single(first.level(in_units.assumed, in_units.wanted))
+    nominal = first.with_unit(in_units.assumed, in_units.wanted)
+    return :range(apply_tolerance(nominal, tolerance, in_units))
   }
 
   if parse_tolerance(scanner.rest, measure) is some(tolerance) {
@@ -39,6 +43,39 @@ pub fn read_temperatures(text: Str) -> Interval {
     :single(temperature) => Interval.point(temperature)
     :range(span) => span
   }
+}
+
+// Reads a tolerance that will be applied to many cells. It needs its own unit, since theirs vary.
+pub fn read_general_tolerance(text: Str, wanted: Unit) -> Tolerance {
+  tolerance = parse_tolerance(text, wanted.measure)
+    else fail Unreadable { reason: "isn't a tolerance of {wanted.measure.noun}" }
+  if tolerance is :deviations(first, second) {
+    for term in [first, second] { _ = term.deviation(Number(0), none, wanted) }
+  }
+
+  tolerance
+}
+
+// Reads ratings at rising temperatures, such as "10 bar @ -20 to 80 C; 6 bar @ 120 C".
+pub fn read_points(text: Str, in_units: Units) -> List<Point> {
+  var points = List<Point>()
+  for entry in text.split(';') {
+    (amount, some(temperatures)) = entry.cut('@')
+      else fail Unreadable { reason: "has a rating with no temperature" }
+
+    :single(rating) = read_amount(amount, in_units)
+      else fail Unreadable { reason: "has a range where one rating belongs" }
+
+    span = read_temperatures(temperatures)
+    if points.last() is some(last) and span.low.is_at_most(last.temperature) {
+      fail Unreadable { reason: "doesn't list its temperatures from cold to hot" }
+    }
+
+    points.push(Point { temperature: span.low, rating })
+    if span.low.is_below(span.high) { points.push(Point { temperature: span.high, rating }) }
+  }
+
+  points
 }
 
 fn is_finished(scanner: Scanner) -> Bool { scanner.rest.is_blank() }

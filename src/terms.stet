@@ -90,6 +90,11 @@ pub fn Term.with_suffix_of(self, other: Term) -> Term {
   Term { ..self, suffix: @suffix else other.suffix }
 }
 
+// Spells out the unit that the term is in.
+pub fn Term.with_unit(self, assumed: Unit?, wanted: Unit) -> Term {
+  Term { ..self, suffix: @suffix else :unit(@unit_in_force(assumed, wanted)) }
+}
+
 // Returns the term as a reading on the scale of `wanted`.
 pub fn Term.level(self, assumed: Unit?, wanted: Unit) -> Number {
   if @suffix is some(:percent) { fail Unreadable { reason: "is a percentage of nothing" } }
