@@ -1,0 +1,98 @@
+// Where a catalog keeps one attribute: in a column, or spread over several that a pattern such as
+// "{ID} ±{ID tol}" puts together.
+import unicode
+import ./marks { Marks }
+import ./rulebook { Invalid }
+import ./terms { Unreadable }
+
+// A cell is known by its column's position in `Source.columns`.
+type Piece = literal(Text) | cell(Size)
+type Pattern = List<Piece>
+
+pub type Source {
+  pub readonly columns: List<Text>,
+  patterns: List<Pattern>,
+  synonyms: Map<Text, Text>,
+}
+
+pub fn Source.of_column(column: Str, synonyms: Map<Text, Text>) -> Source {
+  Source { columns: [column], patterns: [[:cell(0)]], synonyms }
+}
+
+pub fn Source.of_patterns(texts: [Text], synonyms: Map<Text, Text>) -> Source {
+  var columns = List<Text>(), patterns = List<Pattern>()
+  for text in texts { patterns.push(parse_pattern(text, edit columns)) }
+  Source { columns, patterns, synonyms }
+}
+
+fn parse_pattern(text: Str, edit columns: List<Text>) -> Pattern {
+  var pattern = Pattern(), rest = text
+  loop {
+    (literal, after_brace) = rest.cut('{')
+    pattern.push(:literal(literal))
+    (column, some(after)) = (after_brace else return pattern).cut('}')
+      else fail Invalid { message: "\"{text}\" has a brace that isn't closed" }
+
+    columns.push_unique(column)
+    pattern.push(:cell(columns.find(column) else panic("it was just added")))
+    rest = after
+  }
+}
+
+// Puts a row's cells together, or returns none if they say nothing. `cells` follows `columns`.
+pub fn Source.text(self, cells: [Text], number_marks: Marks) -> Text? {
+  var contents = List<Text?>()
+  for cell in cells { contents.push(@content(cell, number_marks)) }
+
+  // A pattern has to use every cell that's filled in, so that no listed value is dropped.
+  for pattern in @patterns {
+    if uses_just_the_filled_cells(pattern, contents) {
+      text = fill(pattern, contents)
+      return if text.is_blank() { none } else { text }
+    }
+  }
+
+  if contents.all(content => content is none) { return none }
+  fail Unreadable { reason: "fits no pattern, given which of its cells are blank" }
+}
+
+fn Source.content(self, cell: Str, number_marks: Marks) -> Text? {
+  trimmed = unicode.trim(cell)
+  if @synonyms.get(trimmed) is some(synonym) {
+    return if synonym.is_blank() { none } else { synonym }
+  }
+
+  if is_placeholder(trimmed) { none } else { number_marks.to_plain(trimmed) }
+}
+
+const placeholders: List<Text> = [
+  "n/a", "n.a.", "n.a", "na", "nan", "null", "tba", "tbc", "tbd", "unknown", "unspecified",
+  "not available", "not specified", "on request", "#n/a", "#name?", "#ref!", "#value!", "#div/0!",
+  "#num!", "#null!",
+]
+
+// Two catalogs that both say "N/A" haven't agreed on anything.
+fn is_placeholder(cell: Str) -> Bool {
+  cell.char_list().all(c => c is '-' | '\u{2013}' | '\u{2014}' | '?' | '.' | '*')
+    or placeholders.any(word => cell.equals_no_case_ascii(word))
+}
+
+fn uses_just_the_filled_cells(pattern: Pattern, contents: [Text?]) -> Bool {
+  for position, content in contents {
+    if pattern.has(:cell(position)) != (content is not none) { return false }
+  }
+
+  true
+}
+
+fn fill(pattern: Pattern, contents: [Text?]) -> Text {
+  var text = ""
+  for piece in pattern {
+    match piece {
+      :literal(literal) => text.add(literal)
+      :cell(position) => text.add(contents[position] else panic("the pattern's cells are filled"))
+    }
+  }
+
+  text
+}
