@@ -1,12 +1,9 @@
 // The rules file: for each family of parts, what a replacement has to do.
 import json { Json }
-import ./interval { Interval }
+import ./invalid { Invalid }
 import ./notation
 import ./rule { Demand, Rule }
 import ./units { Unit }
-
-// An input file can't be used at all. The message doesn't name the file.
-pub data Invalid { message: Text }
 
 // Each family's rules, by its name.
 pub type Rulebook = Map<Text, List<Rule>>
@@ -24,9 +21,7 @@ pub fn parse(text: Str) -> Rulebook {
 
   var rulebook = Rulebook()
   for family, entries in families {
-    rulebook[family] = family_rules(entries) catch Invalid(e) {
-      fail Invalid { message: "{family}: {e.message}" }
-    }
+    rulebook[family] = invalid.about(family, () => family_rules(entries))
   }
 
   rulebook
@@ -42,9 +37,7 @@ fn family_rules(entries: [Entry]) -> List<Rule> {
       fail Invalid { message: "{entry.attribute}: there are two rules for it" }
     }
 
-    rules.push(entry.to_rule() catch Invalid(e) {
-      fail Invalid { message: "{entry.attribute}: {e.message}" }
-    })
+    rules.push(invalid.about(entry.attribute, () => entry.to_rule()))
   }
 
   if not rules.any(each_rule => each_rule.is_required) {
@@ -69,14 +62,12 @@ fn Entry.to_rule(self) -> Rule {
     demand: @demand,
     unit: @unit.map(symbol => parse_unit(symbol)),
     is_required: @required,
-    service_temperatures: @at.map(text => parse_temperatures(text)),
+    service_temperatures: @at.map(
+      text => invalid.reading(text, () => notation.read_temperatures(text))
+    ),
   }
 }
 
 pub fn parse_unit(symbol: Str) -> Unit {
   Unit.from_symbol(symbol) else fail Invalid { message: "\"{symbol}\" isn't a known unit" }
-}
-
-fn parse_temperatures(text: Str) -> Interval {
-  notation.read_temperatures(text) catch e { fail Invalid { message: "\"{text}\" {e.reason}" } }
 }

@@ -1,8 +1,8 @@
 // Where a catalog keeps one attribute: in a column, or spread over several that a pattern such as
 // "{ID} ±{ID tol}" puts together.
 import unicode
+import ./invalid { Invalid }
 import ./marks { Marks }
-import ./rulebook { Invalid }
 import ./terms { Unreadable }
 
 // A cell is known by its column's position in `Source.columns`.
@@ -17,6 +17,10 @@ pub type Source {
 
 pub fn Source.of_column(column: Str, synonyms: Map<Text, Text>) -> Source {
   Source { columns: [column], patterns: [[:cell(0)]], synonyms }
+}
+
+pub fn Source.of_constant(text: Str) -> Source {
+  Source { columns: [], patterns: [[:literal(text)]], synonyms: Map() }
 }
 
 pub fn Source.of_patterns(texts: [Text], synonyms: Map<Text, Text>) -> Source {

@@ -1,0 +1,58 @@
+const seal_rules = `
+  {"seal": [
+    {"attribute": "material", "must": "equal"},
+    {"attribute": "shaft", "must": "fit_within", "unit": "mm"}
+  ]}
+  `
+
+const good_catalog = `
+  {"part": "No", "attributes": {
+    "shaft": {"column": "ID", "unit": "in"},
+    "material": {"column": "Compound"},
+    "price": {"column": "Price"}
+  }}
+  `
+
+fn parse_with_ours(catalog: Str, rules: Str = seal_rules) -> Mapping {
+  parse(`{"theirs": ` + good_catalog + `, "ours": ` + catalog + "}", rulebook.parse(rules))
+}
+
+fn refusal(from: Str, to: Str) -> Text {
+  _ = parse_with_ours(good_catalog.replace(from, to)) catch e { return e.message }
+  "accepted"
+}
+
+test "fields follow the rules' order, and a lone family needs no column" {
+  layout = parse_with_ours(good_catalog).ours
+  [material, shaft] = layout.fields["seal"] else panic("there are two rules")
+  expect material.source.columns == ["Compound"] and material.quantity is none
+  expect shaft.quantity?.units == Units { assumed: :inch, wanted: :millimeter }
+  expect layout.family.text([], Marks {}) == "seal"
+}
+
+test "several families need a column" {
+  rules =
+    seal_rules.replace(`{"seal"`, `{"ring": [{"attribute": "material", "must": "equal"}], "seal"`)
+  expect parse_with_ours(good_catalog, rules) fails Invalid {
+    message: "theirs: family: it has to be mapped, as the rules have several families",
+  }
+}
+
+test "a mapping that doesn't suit the rules is refused" {
+  expect refusal(`"shaft"`, `"shaf"`) == "ours: shaft: it has a rule, but isn't mapped"
+  expect refusal(`"in"`, `"psi"`)
+    == "ours: shaft: it's mapped as a pressure, but its rule is for a length"
+  expect refusal(`"Compound"`, `"Compound", "unit": "mm"`)
+    == "ours: material: it's mapped as a number, but has no rule with a unit"
+  expect refusal(`"in"`, `"in", "derating": "1 @ 20 C"`)
+    == "ours: shaft: only a rating with no tolerance can be derated"
+}
+
+test "a mapping that's unclear is refused" {
+  expect refusal(`"column": "ID"`, each(`"column": "ID", "patterns": ["1"]`, `"patterns": []`))
+    == `ours: shaft: it needs either "column" or "patterns"`
+  expect refusal(`"in"`, `"in", "general_tolerance": "±1"`) == `ours: shaft: "±1" has no unit`
+  expect refusal(`"No"`, `"No", "thousands_mark": "."`)
+    == "ours: the thousands mark can't also be the decimal mark"
+  expect refusal(`"unit"`, `"units"`).contains("units")
+}
