@@ -21,6 +21,7 @@ pub fn parse(text: Str) -> Rulebook {
 
   var rulebook = Rulebook()
   for family, entries in families {
+    if family.is_blank() { fail Invalid { message: "a family needs a name" } }
     rulebook[family] = invalid.about(family, () => family_rules(entries))
   }
 

@@ -21,6 +21,7 @@ test "a family can't pass parts on no evidence" {
   rules = each("", `{"attribute": "lip", "must": "equal", "required": false}`)
   expect refusal(rules) == "seal: at least one rule has to be required"
   expect parse(`{}`) fails Invalid { message: "there are no families" }
+  expect parse(`{"": []}`) fails Invalid { message: "a family needs a name" }
 }
 
 test "a rule that makes no sense is refused" {
