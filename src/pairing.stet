@@ -75,6 +75,19 @@ pub fn blockers(rules: [Rule], replacement: Part, original: Part) -> List<Int> {
   found
 }
 
+// Returns the positions of the optional rules that were skipped for want of a value.
+pub fn unchecked(rules: [Rule], theirs: Part, ours: Part) -> List<Int> {
+  var found = List<Int>()
+  for i, each_rule in rules {
+    if not each_rule.is_required
+        and each_rule.judge(ours.values[i], theirs.values[i]) == :unchecked {
+      found.push(i)
+    }
+  }
+
+  found
+}
+
 // The harm that must never happen: a customer gets a part on the strength of a blank cell, or one
 // that may be made to a size that the original's drawing forbids.
 pub proof fn an_offer_is_safe(

@@ -1,0 +1,96 @@
+// The cross-reference: a CSV file with a row for each pair of parts that's worth listing.
+import csv
+import ./explain { Side }
+import ./pairing { Part, Relation }
+import ./rule { Rule }
+import ./rulebook { Rulebook }
+import ./search { Stock }
+
+const header: List<Text> = [
+  "their_part", "our_part", "relation", "ours_blocked_by", "theirs_blocked_by", "unchecked",
+  "details",
+]
+
+// How many of their parts have each relation as their closest.
+pub data Summary { closest: Map<Relation, Int> = Map(), unmatched: Int = 0 }
+
+// Passes the report to `add` a part at a time, since it can be far larger than the catalogs.
+pub fn write<E>(
+  rules: Rulebook,
+  theirs: [Part],
+  ours: [Part],
+  max_blockers: Size,
+  add: fn([u8]) fails E,
+) -> Summary {
+  var stocks = Map<Text, Stock>()
+  for family, family_rules in rules {
+    stocks[family] = Stock(family_rules, ours.filter(part => part.family == family), max_blockers)
+  }
+
+  var out = csv.Writer.for_people(',', line_ending: :lf), summary = Summary {}
+  out.write_row(header)
+  add(out.take_text())
+  for part in theirs {
+    closest = if stocks.get(part.family) is some(stock) {
+      write_matches(edit out, stock, part)
+    } else {
+      out.write_row(unmatched_row(part, "there are no rules for the family \"{part.family}\""))
+      none
+    }
+
+    if closest is some(relation) {
+      summary.closest.increment(relation)
+    } else {
+      summary.unmatched += 1
+    }
+
+    add(out.take_text())
+  }
+
+  summary
+}
+
+// Returns the closest relation that it wrote.
+fn write_matches(edit out: csv.Writer, stock: Stock, theirs: Part) -> Relation? {
+  found = stock.find(theirs)
+  if found.is_empty() { out.write_row(unmatched_row(theirs, "")) }
+  for pair in found {
+    out.write_row(pair_row(stock.rules, theirs, stock.parts[pair.position], pair.relation))
+  }
+
+  found.first()?.relation
+}
+
+fn unmatched_row(theirs: Part, details: Str) -> List<Text> {
+  [theirs.number, "", "no_match", "", "", "", details]
+}
+
+fn pair_row(rules: [Rule], theirs: Part, ours: Part, relation: Relation) -> List<Text> {
+  against_ours = pairing.blockers(rules, ours, theirs)
+  against_theirs = pairing.blockers(rules, theirs, ours)
+  var details = List<Text>()
+  for (side, positions) in [(Side.ours, against_ours), (Side.theirs, against_theirs)] {
+    for i in positions {
+      details.push_unique(explain.explain(rules[i], ours.values[i], theirs.values[i], side))
+    }
+  }
+
+  [
+    theirs.number,
+    ours.number,
+    relation.name,
+    names(rules, against_ours),
+    names(rules, against_theirs),
+    names(rules, pairing.unchecked(rules, theirs, ours)),
+    details.join(" | "),
+  ]
+}
+
+fn names(rules: [Rule], positions: [Int]) -> Text {
+  positions.map(i => rules[i].attribute).join(" | ")
+}
+
+pub fn Summary.text(self) -> Text {
+  counts = Relation.all.map(relation => "{@closest.get(relation) else 0} {relation.name}")
+  "their parts, by closest match: {counts.join(", ")}, {@unmatched} no_match"
+}
