@@ -4,7 +4,7 @@ import ./explain { Side }
 import ./pairing { Part, Relation }
 import ./rule { Rule }
 import ./rulebook { Rulebook }
-import ./search { Stock }
+import ./search { Found, Stock }
 
 const header: List<Text> = [
   "their_part", "our_part", "relation", "ours_blocked_by", "theirs_blocked_by", "unchecked",
@@ -54,9 +54,7 @@ pub fn write<E>(
 fn write_matches(edit out: csv.Writer, stock: Stock, theirs: Part) -> Relation? {
   found = stock.find(theirs)
   if found.is_empty() { out.write_row(unmatched_row(theirs, "")) }
-  for pair in found {
-    out.write_row(pair_row(stock.rules, theirs, stock.parts[pair.position], pair.relation))
-  }
+  for pair in found { out.write_row(pair_row(stock, theirs, pair)) }
 
   found.first()?.relation
 }
@@ -65,11 +63,15 @@ fn unmatched_row(theirs: Part, details: Str) -> List<Text> {
   [theirs.number, "", "no_match", "", "", "", details]
 }
 
-fn pair_row(rules: [Rule], theirs: Part, ours: Part, relation: Relation) -> List<Text> {
+fn pair_row(stock: Stock, theirs: Part, pair: Found) -> List<Text> {
+  rules = stock.rules
+  ours = stock.parts[pair.position]
   against_ours = pairing.blockers(rules, ours, theirs)
   against_theirs = pairing.blockers(rules, theirs, ours)
   var details = List<Text>()
   for (side, positions) in [(Side.ours, against_ours), (Side.theirs, against_theirs)] {
+    // Reasons for a direction that's far from working would bury those that someone can act on.
+    if positions.size > stock.max_blockers { continue }
     for i in positions {
       details.push_unique(explain.explain(rules[i], ours.values[i], theirs.values[i], side))
     }
@@ -78,7 +80,7 @@ fn pair_row(rules: [Rule], theirs: Part, ours: Part, relation: Relation) -> List
   [
     theirs.number,
     ours.number,
-    relation.name,
+    pair.relation.name,
     names(rules, against_ours),
     names(rules, against_theirs),
     names(rules, pairing.unchecked(rules, theirs, ours)),

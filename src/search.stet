@@ -6,7 +6,7 @@ import ./rule { Rule }
 pub type Stock {
   pub readonly rules: List<Rule>,
   pub readonly parts: List<Part>,
-  max_blockers: Size,
+  pub readonly max_blockers: Size,
 }
 
 // `position` is in `Stock.parts`.

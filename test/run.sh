@@ -18,6 +18,11 @@ expect_text() {
   grep -qF -- "$2" "$1" || { echo "expected '$2' in $1, but got: $(cat "$1")"; exit 1; }
 }
 
+example=$(dirname "$0")/../example
+expect_exit 0 "$PROGRAM" --theirs "$example/theirs.csv" --ours "$example/ours.csv" \
+  --mapping "$example/mapping.json" --rules "$example/rules.json" --out saved.csv
+diff "$example/cross-reference.csv" saved.csv
+
 expect_exit 2 "$PROGRAM" --theirs t.csv --ours o.csv --mapping m.json --rules missing.json
 expect_text err 'missing.json: no such file or folder'
 
