@@ -30,6 +30,14 @@ pub fn Number.parse(text: Str) -> Number? {
 pub fn Number.is_at_most(self, other: Number) -> Bool {
   claim result == at_most(self, other)
 
+  // Most numbers are small, and a search compares millions of them, so this avoids allocating.
+  if @numerator.to_int() is some(a)
+      and @denominator.to_int() is some(b)
+      and other.numerator.to_int() is some(c)
+      and other.denominator.to_int() is some(d) {
+    return i128(a) * d <= i128(c) * b
+  }
+
   @numerator.mul(other.denominator).compare(other.numerator.mul(@denominator)) <= 0
 }
 

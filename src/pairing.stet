@@ -16,6 +16,21 @@ pub spec fn blocker_count(rules: [Rule], replacement: Part, original: Part, n: I
   range_list(0, n).count(i => not allows(rules[i], replacement.values[i], original.values[i]))
 }
 
+pub spec fn relation_of(rules: [Rule], theirs: Part, ours: Part, max_blockers: Int) -> Relation? {
+  opaque
+
+  if can_replace(rules, ours, theirs) {
+    return if can_replace(rules, theirs, ours) { :equivalent } else { :ours_replaces_theirs }
+  }
+
+  if can_replace(rules, theirs, ours) { return :theirs_replaces_ours }
+  fewest = min(
+    blocker_count(rules, ours, theirs, rules.size),
+    blocker_count(rules, theirs, ours, rules.size),
+  )
+  if fewest <= max_blockers { :near_miss } else { none }
+}
+
 // Returns none for two parts that are too far apart to list.
 pub fn relate(rules: [Rule], theirs: Part, ours: Part, max_blockers: Size) -> Relation? {
   require theirs.values.size == rules.size and ours.values.size == rules.size
@@ -25,9 +40,7 @@ pub fn relate(rules: [Rule], theirs: Part, ours: Part, max_blockers: Size) -> Re
   claim (result == :equivalent) == (forward and backward)
   claim (result == :ours_replaces_theirs) == (forward and not backward)
   claim (result == :theirs_replaces_ours) == (backward and not forward)
-  claim (result is not none)
-    == (blocker_count(rules, ours, theirs, rules.size) <= max_blockers
-      or blocker_count(rules, theirs, ours, rules.size) <= max_blockers)
+  claim result == relation_of(rules, theirs, ours, max_blockers)
 
   against_ours = count_blockers(rules, ours, theirs, max_blockers)
   against_theirs = count_blockers(rules, theirs, ours, max_blockers)
@@ -86,6 +99,15 @@ pub fn unchecked(rules: [Rule], theirs: Part, ours: Part) -> List<Int> {
   }
 
   found
+}
+
+pub proof fn too_far_to_list(rules: [Rule], theirs: Part, ours: Part, max_blockers: Size) {
+  require theirs.values.size == rules.size and ours.values.size == rules.size
+
+  claim if blocker_count(rules, ours, theirs, rules.size) > max_blockers
+      and blocker_count(rules, theirs, ours, rules.size) > max_blockers {
+    relation_of(rules, theirs, ours, max_blockers) is none
+  }
 }
 
 // The harm that must never happen: a customer gets a part on the strength of a blank cell, or one

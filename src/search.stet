@@ -1,28 +1,146 @@
 // Finds the parts of ours that are worth listing beside one of theirs.
-import ./pairing { Part, Relation }
-import ./rule { Rule }
+//
+// Catalogs repeat their sizes and materials, so each distinct value of those is judged just once
+// for each part of theirs. That rules out nearly all of our parts, and the rest are compared in
+// full.
+import ./pairing { Part, Relation, blocker_count, relation_of }
+import ./rule { Rule, Value, allows }
 
-// Our parts of one family.
+// One attribute of all our parts. The part at position p has `distinct[value_at[p]]`.
+type Column { distinct: List<Value>, value_at: List<Size> }
+
+spec fn Column.lists(self, parts: [Part], attribute: Int) -> Bool {
+  @value_at.size == parts.size and every p, part in parts {
+    attribute < part.values.size
+      and @value_at[p] < @distinct.size
+      and @distinct[@value_at[p]] == part.values[attribute]
+  }
+}
+
+fn Column.new(parts: [Part], attribute: Size) -> Column {
+  claim result.lists(parts, attribute)
+
+  var column = Column { distinct: [], value_at: [] }, positions = Map<Value, Size>()
+  for p, part in parts {
+    invariant column.lists(parts[..p], attribute)
+    invariant every value, at in positions {
+      at < column.distinct.size and column.distinct[at] == value
+    }
+
+    value = part.values[attribute]
+    if not positions.has(value) {
+      positions[value] = column.distinct.size
+      column.distinct.push(value)
+    }
+
+    column.value_at.push(positions[value])
+  }
+
+  column
+}
+
+// Our parts of one family. There's a column for each rule that's likely to rule out many of them.
 pub type Stock {
   pub readonly rules: List<Rule>,
   pub readonly parts: List<Part>,
   pub readonly max_blockers: Size,
+  columns: Map<Size, Column>,
 }
+  claim every part in @parts { part.values.size == @rules.size }
+  claim every i, column in @columns { column.lists(@parts, i) }
 
 // `position` is in `Stock.parts`.
 pub data Found { position: Size, relation: Relation }
 
 pub fn Stock.new(rules: [Rule], take parts: List<Part>, max_blockers: Size) -> Stock {
-  Stock { rules: copy rules, parts, max_blockers }
+  require parts.all(part => part.values.size == rules.size)
+
+  var columns = Map<Size, Column>()
+  for i, each_rule in rules {
+    if each_rule.demand is :equal | :fit_within { columns[i] = Column(parts, i) }
+  }
+
+  Stock { rules: copy rules, parts, max_blockers, columns }
 }
 
 // The closest relations come first, and parts with the same one keep their catalog's order.
 pub fn Stock.find(self, theirs: Part) -> List<Found> {
+  require theirs.values.size == @rules.size
+
+  // Whatever is found is so, and nothing is overlooked.
+  claim every pair in result {
+    pair.position < @parts.size and pair.relation == @relation_at(pair.position, theirs)
+  }
+
+  claim every p in 0..@parts.size {
+    if @relation_at(p, theirs) is not none {
+      any pair in result { pair.position == p }
+    }
+  }
+
   var found = List<Found>()
-  for position, ours in @parts {
-    relation = pairing.relate(@rules, theirs, ours, @max_blockers) else continue
+  for position, sure_blockers in @count_sure_blockers(theirs) {
+    invariant every p in 0..position {
+      if @relation_at(p, theirs) is not none {
+        any pair in found { pair.position == p }
+      }
+    }
+
+    invariant every pair in found {
+      pair.position < position and pair.relation == @relation_at(pair.position, theirs)
+    }
+
+    prove if sure_blockers > @max_blockers { @relation_at(position, theirs) is none } by {
+      pairing.too_far_to_list(@rules, theirs, @parts[position], @max_blockers)
+    }
+
+    if sure_blockers > @max_blockers { continue }
+    relation = pairing.relate(@rules, theirs, @parts[position], @max_blockers) else continue
     found.push(Found { position, relation })
   }
 
-  found.sorted_by(pair => (Int(pair.relation), pair.position))
+  found.sorted_by(pair => Int(pair.relation))
+}
+
+pub spec fn Stock.relation_at(self, position: Int, theirs: Part) -> Relation? {
+  relation_of(@rules, theirs, @parts[position], @max_blockers)
+}
+
+// Counts, for each of our parts, the columns that block both directions.
+fn Stock.count_sure_blockers(self, theirs: Part) -> List<Int> {
+  require theirs.values.size == @rules.size
+
+  claim @are_lower_bounds(result, theirs, @rules.size)
+
+  var counts = List.filled(@parts.size, 0)
+  for i, each_rule in @rules {
+    invariant @are_lower_bounds(counts, theirs, i)
+
+    column = @columns.get(i) else continue
+    add_blockers(edit counts, column, each_rule, theirs.values[i])
+  }
+
+  counts
+}
+
+spec fn Stock.are_lower_bounds(self, counts: [Int], theirs: Part, n: Int) -> Bool {
+  counts.size == @parts.size and every p, ours in @parts {
+    counts[p] <= blocker_count(@rules, ours, theirs, n)
+      and counts[p] <= blocker_count(@rules, theirs, ours, n)
+  }
+}
+
+fn add_blockers(edit counts: List<Int>, column: Column, by: Rule, theirs: Value) {
+  claim counts.size == old counts.size
+  claim every p in 0..counts.size {
+    ours = column.distinct[column.value_at[p]]
+    counts[p]
+      == (old counts)[p] + if allows(by, ours, theirs) or allows(by, theirs, ours) { 0 } else { 1 }
+  }
+
+  blocks =
+    column.distinct.map(ours => by.judge(ours, theirs).blocks and by.judge(theirs, ours).blocks)
+  for p in 0..counts.size {
+    counts[p] += if blocks[column.value_at[p]] { 1 } else { 0 }
+  }
 }
