@@ -118,11 +118,12 @@ fn apply_tolerance(nominal: Term, tolerance: Tolerance, in_units: Units) -> Inte
 }
 
 fn apply_deviations(nominal: Term, first: Term, second: Term, in_units: Units) -> Interval {
-  // In a column of millimeters, "1 ±0.001 in" is probably an inch and "25 ±10 um" is 25 mm.
   trailing = second.unit()
-  if nominal.suffix is none and trailing is some(written) and in_units.assumed is some(assumed) {
-    if written != assumed {
-      fail Unreadable { reason: "needs a unit on its nominal value, as its tolerance has another" }
+  if nominal.suffix is none
+      and trailing is some(written)
+      and not can_share(written, in_units.assumed) {
+    fail Unreadable {
+      reason: "needs a unit on its nominal value, which may not be its tolerance's",
     }
   }
 
@@ -132,6 +133,16 @@ fn apply_deviations(nominal: Term, first: Term, second: Term, in_units: Units) -
     size.plus(first.deviation(size, unit, in_units.wanted)),
     size.plus(second.deviation(size, unit, in_units.wanted)),
   )
+}
+
+// Whether a nominal value with no unit is surely in the unit of its tolerance. In a column of
+// millimeters, "1 ±0.001 in" is probably an inch, but in any column "25 ±10 um" is probably 25 mm.
+fn can_share(tolerance_unit: Unit, column_unit: Unit?) -> Bool {
+  if column_unit is some(unit) {
+    unit == tolerance_unit
+  } else {
+    tolerance_unit is not (:micrometer | :thou)
+  }
 }
 
 // Reads the rest of "24.99 to 25.01", "24.99-25.01" or "1.0000/0.9995".
@@ -153,10 +164,21 @@ fn read_other_limit(edit scanner: Scanner, first: Term, in_units: Units) -> Inte
     return Interval.of(a, b) else fail Unreadable { reason: "has its limits the wrong way round" }
   }
 
-  // A slash also separates alternatives, such as the speeds for grease and for oil.
-  are_size_limits = in_units.wanted.measure == :length and first.form == :decimal
-  if not (are_size_limits or (first.has_sign and second.has_sign)) { fail unknown }
-  Interval.between(a, b)
+  limits = Interval.between(a, b)
+  if not is_slashed_range(first, second, limits, in_units.wanted.measure) { fail unknown }
+  limits
+}
+
+// A slash also separates alternatives, such as the speeds for grease and for oil, and one size in
+// two units, such as "1.000/25.4". So it's a range only in "-40/+120" and "1.0000/0.9995".
+fn is_slashed_range(first: Term, second: Term, limits: Interval, measure: Measure) -> Bool {
+  if measure == :temperature { return first.has_sign and second.has_sign }
+
+  measure == :length
+    and first.form == :decimal
+    and second.form == :decimal
+    and first.with_suffix_of(second).suffix == second.with_suffix_of(first).suffix
+    and limits.high.is_below(limits.low.times(Number(2)))
 }
 
 const limit_separators: List<Text> = ["...", "..", "…", "to", "~", "-", "/"]

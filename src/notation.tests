@@ -60,6 +60,15 @@ test "what could mean two things is refused" {
   expect meaning("25", none) fails Unreadable { reason: "has no unit" }
 }
 
+test "one size in two units, or a tolerance alone, isn't a range" {
+  text = each("1.000/25.4", "25.4 mm/1.0 in", "25.4/0.1", "+0.02/-0.01", "1.25/2")
+  expect meaning(text) fails Unreadable { .. }
+}
+
+test "a size isn't taken to be in micrometers because its tolerance is" {
+  expect meaning(each("25 0/-10 um", "1 ±2 thou"), none) fails Unreadable { .. }
+}
+
 test "what isn't a length is refused" {
   text = each("", "wide", "25 N", "25 MM", "25 m6", "25%", "1,5", "2.5E+1", "25 ±", "25 max", "1/0")
   expect meaning(text) fails Unreadable { .. }
