@@ -94,7 +94,7 @@ pub fn Number.text(self, places: Size = usual_places) -> Text {
   point = digits.size - places
 
   var text = if rounded.mul(@denominator) == scaled { "" } else { "~" }
-  if @sign() < 0 { text.add("-") }
+  if @sign() < 0 and not rounded.is_zero() { text.add("-") }
   text.add("{digits[..point]}.{digits[point..]}")
   while text.ends_with("0") { _ = text.pop() }
   text.trim_suffix(".")

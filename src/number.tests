@@ -33,4 +33,5 @@ test "numbers that differ never look the same" {
   expect texts_apart(decimal("25.4"), decimal("25.40000001")) == ("25.4", "25.40000001")
   expect texts_apart(Number(1, 3), decimal("0.333333")) == ("~0.333333333333", "0.333333")
   expect texts_apart(Number(1, 3), Number(2, 6)) == ("~0.333333", "~0.333333")
+  expect texts_apart(decimal("-0.0000001"), Number(0)) == ("-0.0000001", "0")
 }
