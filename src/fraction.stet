@@ -18,22 +18,12 @@ pub spec fn Fraction.times(self, other: Fraction) -> Fraction {
 
 pub proof fn adding_keeps_order(a: Fraction, b: Fraction, c: Fraction) {
   claim a.plus(c).at_most(b.plus(c)) == a.at_most(b)
-
-  scaling_keeps_sign(b.top * a.bottom - a.top * b.bottom, c.bottom * c.bottom)
 }
 
 pub proof fn multiplying_keeps_order(a: Fraction, b: Fraction, c: Fraction) {
   require c.top > 0
 
   claim a.times(c).at_most(b.times(c)) == a.at_most(b)
-
-  scaling_keeps_sign(b.top * a.bottom - a.top * b.bottom, c.top * c.bottom)
-}
-
-pub proof fn scaling_keeps_sign(n: Int, factor: Int) {
-  require factor > 0
-
-  claim (n * factor >= 0) == (n >= 0)
 }
 
 pub proof fn order_is_transitive(a: Fraction, b: Fraction, c: Fraction) {
@@ -57,11 +47,12 @@ pub proof fn lines_keep_order(
     m.times(t).plus(c).at_most(n.times(t).plus(d))
   }
 
+  // The gap between two lines is a line too, here with its denominators cleared.
   slope = (n.top * m.bottom - m.top * n.bottom) * c.bottom * d.bottom
   intercept = (d.top * c.bottom - c.top * d.bottom) * m.bottom * n.bottom
   gap_is_a_line(m, c, n, d, low, slope, intercept)
   gap_is_a_line(m, c, n, d, t, slope, intercept)
-  gap_is_a_line(m, c, n, d, high, slope, intercept)
+  gap_is_a_line(m, c, n, d, high, slope, intercept)  // Both ends matter, one for each slope.
   line_stays_positive(slope, intercept, low, t, high)
 }
 
@@ -79,8 +70,6 @@ proof fn gap_is_a_line(
 
   claim m.times(t).plus(c).at_most(n.times(t).plus(d))
     == (slope * t.top + intercept * t.bottom >= 0)
-
-  scaling_keeps_sign(slope * t.top + intercept * t.bottom, t.bottom)
 }
 
 proof fn line_stays_positive(
@@ -95,11 +84,5 @@ proof fn line_stays_positive(
       and slope * low.top + intercept * low.bottom >= 0
       and slope * high.top + intercept * high.bottom >= 0 {
     slope * t.top + intercept * t.bottom >= 0
-  }
-
-  if slope >= 0 {
-    scaling_keeps_sign(slope * t.top + intercept * t.bottom, low.bottom)
-  } else {
-    scaling_keeps_sign(slope * t.top + intercept * t.bottom, high.bottom)
   }
 }

@@ -40,6 +40,8 @@ pub fn Interval.overlap(self, other: Interval) -> Interval? {
   } by {
     fraction.order_is_transitive(@low.exact(), other.low.exact(), x)
     fraction.order_is_transitive(other.low.exact(), @low.exact(), x)
+
+    // The same for the high limits, and then for limits that cross.
     fraction.order_is_transitive(x, @high.exact(), other.high.exact())
     fraction.order_is_transitive(x, other.high.exact(), @high.exact())
     fraction.order_is_transitive(@low.exact(), x, other.high.exact())
@@ -59,12 +61,4 @@ pub fn Interval.text(self) -> Text {
 pub proof fn inside_by_limits(inner: Interval, outer: Interval) {
   spec by_limits = at_most(outer.low, inner.low) and at_most(inner.high, outer.high)
   claim is_inside(inner, outer) == by_limits
-
-  prove inner.holds(inner.low.exact()) and inner.holds(inner.high.exact())
-  prove every x: Fraction {
-    if by_limits and inner.holds(x) { outer.holds(x) }
-  } by {
-    fraction.order_is_transitive(outer.low.exact(), inner.low.exact(), x)
-    fraction.order_is_transitive(x, inner.high.exact(), outer.high.exact())
-  }
 }

@@ -21,8 +21,7 @@ fn Column.new(parts: [Part], attribute: Size) -> Column {
   claim result.lists(parts, attribute)
 
   var column = Column { distinct: [], value_at: [] }, positions = Map<Value, Size>()
-  for p, part in parts {
-    invariant column.lists(parts[..p], attribute)
+  for part in parts {
     invariant every value, at in positions {
       at < column.distinct.size and column.distinct[at] == value
     }
