@@ -9,8 +9,17 @@ pub data Point { temperature: Number, rating: Number }
 // Throughout `span`, the rating is slope × temperature + intercept.
 pub data Piece { span: Interval, slope: Number, intercept: Number }
 
-// The pieces meet end to end, and fill the span.
 pub type Curve { pub readonly span: Interval, pub readonly pieces: List<Piece> }
+  // A comparison goes piece by piece, so a gap would be a temperature that nothing checked.
+  claim fill(@pieces, @span)
+
+spec fn fill(pieces: [Piece], span: Interval) -> Bool {
+  every t: Fraction {
+    if span.holds(t) {
+      any piece in pieces { piece.span.holds(t) }
+    }
+  }
+}
 
 // Returns none unless there's a point, and each is hotter than the one before.
 pub fn Curve.through(points: [Point]) -> Curve? {
@@ -21,10 +30,18 @@ pub fn Curve.through(points: [Point]) -> Curve? {
   }
 
   for i in 1..points.size {
+    invariant span.low == first.temperature and span.high == points[i - 1].temperature
+    invariant if i > 1 or points.size == 1 { fill(pieces, span) }
+
     cold = points[i - 1]
     hot = points[i]
     width = hot.temperature.minus(cold.temperature)
     if width.sign() <= 0 { return none }
+    proof fraction.order_is_transitive(
+      first.temperature.exact(),
+      cold.temperature.exact(),
+      hot.temperature.exact(),
+    )
     slope = hot.rating.minus(cold.rating).divided_by(width)
     intercept = cold.rating.minus(slope.times(cold.temperature))
     pieces.push(Piece {
