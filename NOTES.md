@@ -22,3 +22,24 @@ Each has an answer for now, which is the cautious one where there was a choice.
 4. Parts are called equivalent only when each can replace the other.
 5. A replacement is never weaker than the original, at any temperature that's compared.
 6. Every substitution and near miss is listed, with exactly the attributes that block it.
+
+## Other rules
+- A blank cell is a missing value, and so is a placeholder such as `N/A`, `TBD`, `-` or `#REF!`,
+  unless a synonym gives it a meaning. A general tolerance applies in both cases.
+- Words, synonyms, column names and unit symbols are case-sensitive. Space around a cell is ignored.
+- A notation that could mean two things is unreadable: a lone deviation (`25 -0.1`), a fraction of
+  anything but inches, a percentage of a temperature, an undeclared comma, or a bare size whose
+  tolerance is in another unit than its column.
+- An optional rule still blocks if a value is unreadable, or if both are there and one lacks the
+  range that the rule needs.
+- A rating that has a tolerance is compared at both of its limits.
+- A rating with no temperature can't be compared with one that has them, or under a rule with `at`.
+- A blank or repeated part number, a missing column or a malformed row stops the run, and so does a
+  rule whose attribute isn't mapped in both catalogs. A mapped attribute with no rule is ignored.
+- A part of theirs whose family has no rules is a `no_match`. Each such family is reported once for
+  each catalog.
+- Rows follow their catalog's order, then the closest relation, then our catalog's order. A part of
+  ours that matches nothing has no row.
+- A number in `details` that had to be rounded begins with `~`. Temperatures of ratings are in °C.
+- A cell of the report that a spreadsheet would run as a formula begins with `'`.
+- `--out` is written whole or not at all, and can't be one of the inputs.
