@@ -42,14 +42,14 @@ test "the pieces join the points, end to end" (start: i16, first: i16, steps: Li
   for (gap, rating) in steps { points.push((points[points.size - 1].0 + gap + 1, rating)) }
   curve = curve_of(points) else panic("the temperatures rise")
 
-  expect curve.span.low.equals(Number(start))
-  expect curve.span.high.equals(Number(points[points.size - 1].0))
+  expect curve.span.low.is_same_as(Number(start))
+  expect curve.span.high.is_same_as(Number(points[points.size - 1].0))
   expect curve.pieces.size == max(steps.size, 1)
   for i, piece in curve.pieces {
     (cold, cold_rating) = points[i]
     (hot, hot_rating) = points[min(i + 1, steps.size)]
-    expect piece.span.low.equals(Number(cold)) and piece.span.high.equals(Number(hot))
-    expect piece.at(Number(cold)).equals(Number(cold_rating))
-    expect piece.at(Number(hot)).equals(Number(hot_rating))
+    expect piece.span.low.is_same_as(Number(cold)) and piece.span.high.is_same_as(Number(hot))
+    expect piece.at(Number(cold)).is_same_as(Number(cold_rating))
+    expect piece.at(Number(hot)).is_same_as(Number(hot_rating))
   }
 }

@@ -3,7 +3,7 @@
 import big { Integer }
 import ./fraction { Fraction }
 
-// The fraction isn't reduced, so `==` compares spellings. Compare values with `equals`.
+// The fraction isn't reduced, so `==` compares spellings. Compare values with `is_same_as`.
 pub type Number { pub readonly numerator: Integer, pub readonly denominator: Integer }
   claim @denominator.value() > 0
 
@@ -43,7 +43,9 @@ pub fn Number.is_at_most(self, other: Number) -> Bool {
 
 pub fn Number.is_below(self, other: Number) -> Bool { not other.is_at_most(self) }
 
-pub fn Number.equals(self, other: Number) -> Bool { @is_at_most(other) and other.is_at_most(self) }
+pub fn Number.is_same_as(self, other: Number) -> Bool {
+  @is_at_most(other) and other.is_at_most(self)
+}
 
 pub fn Number.sign(self) -> Int { @numerator.sign() }
 
@@ -103,7 +105,7 @@ pub fn Number.text(self, places: Size = usual_places) -> Text {
 // Writes two numbers with enough places to show a difference between them, however small it is.
 pub fn texts_apart(a: Number, b: Number) -> (Text, Text) {
   var places: Size = usual_places
-  while a.text(places).trim_prefix("~") == b.text(places).trim_prefix("~") and not a.equals(b) {
+  while a.text(places).trim_prefix("~") == b.text(places).trim_prefix("~") and not a.is_same_as(b) {
     places *= 2
   }
 

@@ -3,7 +3,7 @@ import ./helpers { decimal }
 type Denominator = Int where 1 <= it <= 1000
 
 test "decimals are read exactly" {
-  expect decimal("0.1").plus(decimal(".2")).equals(decimal("0.30"))
+  expect decimal("0.1").plus(decimal(".2")).is_same_as(decimal("0.30"))
   expect decimal("25.4").is_below(decimal("25.400000000000000000000000000000000000000001"))
 }
 
@@ -17,9 +17,9 @@ test "order agrees with whole numbers" (a: Int, b: Int, c: Denominator, d: Denom
 
 test "each operation is undone by its opposite" (a: Int, b: Int, c: Denominator, d: Denominator) {
   x = Number(a, c)
-  expect x.plus(Number(b, d)).minus(Number(b, d)).equals(x)
-  expect x.times(Number(c, d)).divided_by(Number(c, d)).equals(x)
-  expect x.plus(x).equals(x.times(Number(2)))
+  expect x.plus(Number(b, d)).minus(Number(b, d)).is_same_as(x)
+  expect x.times(Number(c, d)).divided_by(Number(c, d)).is_same_as(x)
+  expect x.plus(x).is_same_as(x.times(Number(2)))
 }
 
 test "a number is written plainly, and says so if it's rounded" {

@@ -108,7 +108,7 @@ pub fn Rule.judge(self, replacement: Value, original: Value) -> Verdict {
 
 fn are_equal(a: Value, b: Value) -> Bool {
   if a is :word(x) and b is :word(y) { return x == y }
-  a.is_amount() and b.is_amount() and a.low().equals(b.low()) and a.high().equals(b.high())
+  a.is_amount() and b.is_amount() and a.low().is_same_as(b.low()) and a.high().is_same_as(b.high())
 }
 
 fn judge_ranges(inner: Value, outer: Value) -> Verdict {

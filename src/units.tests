@@ -3,7 +3,7 @@ import ./helpers { decimal }
 fn is_exactly(left: Str, right: Str) -> Bool {
   [amount, from] = left.words().list() else panic("an amount and a unit")
   [expected, to] = right.words().list() else panic("an amount and a unit")
-  convert(decimal(amount), unit(from), unit(to)).equals(decimal(expected))
+  convert(decimal(amount), unit(from), unit(to)).is_same_as(decimal(expected))
 }
 
 fn unit(symbol: Str) -> Unit { Unit.from_symbol(symbol) else panic("a known unit") }
@@ -28,14 +28,14 @@ test "forces, pressures and torques" {
   expect is_exactly("1 lbf-ft", "12 lbf-in")
   expect is_exactly("1 Nm", "1000 Nmm")
   expect convert(Number(1), :pound_inch, :newton_millimeter)
-    .equals(convert(decimal("25.4"), :pound_force, :newton))
+    .is_same_as(convert(decimal("25.4"), :pound_force, :newton))
 }
 
 test "temperatures, and differences between them" {
   expect is_exactly("212 F", "100 C")
   expect is_exactly("-40 °C", "-40 °F")
   expect is_exactly("0 K", "-459.67 F")
-  expect convert_difference(Number(9), :fahrenheit, :celsius).equals(Number(5))
+  expect convert_difference(Number(9), :fahrenheit, :celsius).is_same_as(Number(5))
 }
 
 test "speeds and masses" {
@@ -50,7 +50,7 @@ test "converting there and back loses nothing" {
   from = each(Unit.all)
   amount = decimal("-12.345678901234567890123")
   for to in Unit.all.filter(other => other.measure == from.measure) {
-    expect convert(convert(amount, from, to), to, from).equals(amount)
+    expect convert(convert(amount, from, to), to, from).is_same_as(amount)
   }
 }
 
