@@ -32,7 +32,8 @@ Each has an answer for now, which is the cautious one where there was a choice.
   tolerance is in another unit than its column.
 - An optional rule still blocks if a value is unreadable, or if both are there and one lacks the
   range that the rule needs.
-- A rating that has a tolerance is compared at both of its limits.
+- A rating that has a tolerance is compared at both of its limits. A rating by temperature can't
+  have one, so it's unreadable in a column that has a general tolerance.
 - A rating with no temperature can't be compared with one that has them, or under a rule with `at`.
 - A blank or repeated part number, a missing column or a malformed row stops the run, and so does a
   rule whose attribute isn't mapped in both catalogs. A mapped attribute with no rule is ignored.

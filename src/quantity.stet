@@ -18,6 +18,11 @@ pub fn Quantity.read(self, text: Str) -> Value {
       fail Unreadable { reason: "depends on temperature, but isn't a rating" }
     }
 
+    // A curve has no limits, so the tolerance would be dropped and the part would look stronger.
+    if @general_tolerance is not none {
+      fail Unreadable { reason: "depends on temperature, so it can't take the general tolerance" }
+    }
+
     return curve_through(notation.read_points(text, @units))
   }
 

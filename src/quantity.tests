@@ -47,3 +47,14 @@ test "a general tolerance applies where a cell has none, and keeps its own unit"
   expect are_alike(width("±0.1 mm").read("7 ±0.3"), range("6.7", "7.3"))
   expect width(each("±0.1", "0.1 mm", "±1 N")) fails Unreadable { .. }
 }
+
+test "a rating by temperature never loses its tolerance" {
+  loose = Quantity {
+    ..pressure(),
+    general_tolerance: notation.read_general_tolerance("±10%", :bar),
+  }
+
+  expect are_alike(loose.read("1"), range("9", "11"))
+  expect loose.read("1 @ 20 C") fails Unreadable { .. }
+  expect pressure().read("1 ±10% @ 20 C") fails Unreadable { .. }
+}
