@@ -28,8 +28,8 @@ Each has an answer for now, which is the cautious one where there was a choice.
   unless a synonym gives it a meaning. A general tolerance applies in both cases.
 - Words, synonyms, column names and unit symbols are case-sensitive. Space around a cell is ignored.
 - A notation that could mean two things is unreadable: a lone deviation (`25 -0.1`), a fraction of
-  anything but inches, a percentage of a temperature, an undeclared comma, or a bare size whose
-  tolerance is in another unit than its column.
+  anything but inches, a percentage of a temperature, an undeclared comma, a date (`2027-01-02`),
+  or a bare size whose tolerance is in another unit than its column.
 - An optional rule still blocks if a value is unreadable, or if both are there and one lacks the
   range that the rule needs.
 - A rating that has a tolerance is compared at both of its limits. A rating by temperature can't

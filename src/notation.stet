@@ -19,6 +19,8 @@ pub type Tolerance = deviations(Term, Term) | class(iso286.Class)
 // `general` is the tolerance of a number that's written without one.
 pub fn read_amount(text: Str, in_units: Units, general: Tolerance? = none) -> Amount {
   plain_text = text.replace("\u{2212}", "-").replace("\u{2013}", "-").replace("\u{a0}", " ")
+  if is_like_a_date(plain_text) { fail Unreadable { reason: "may be a date, or three sizes" } }
+
   measure = in_units.wanted.measure
   var scanner = scan.new(plain_text.trim())
   _ = scanner.eat_token("Ø") or scanner.eat_token("⌀")
@@ -76,6 +78,12 @@ pub fn read_points(text: Str, in_units: Units) -> List<Point> {
   }
 
   points
+}
+
+// A spreadsheet turns "1/2" into "2027-01-02", which isn't 2027 with deviations of -1 and -2.
+fn is_like_a_date(text: Str) -> Bool {
+  parts = text.trim().split('-').list()
+  parts.size == 3 and parts.all(part => part.parse_digits(10) is not none)
 }
 
 fn is_finished(scanner: Scanner) -> Bool { scanner.rest.is_blank() }

@@ -65,6 +65,12 @@ test "one size in two units, or a tolerance alone, isn't a range" {
   expect meaning(text) fails Unreadable { .. }
 }
 
+test "a date, or a number with several points, isn't a size with two deviations" {
+  text = each("2027-01-02", "25-47-12", "1.000.000.000", "25.4.0.0", "25 0.0.0")
+  expect meaning(text) fails Unreadable { .. }
+  expect meaning(each("25 -1 -2", "25-1/-2", "25-1.0-2.0")) == "23 to 24"
+}
+
 test "a size isn't taken to be in micrometers because its tolerance is" {
   expect meaning(each("25 0/-10 um", "1 ±2 thou"), none) fails Unreadable { .. }
 }

@@ -28,9 +28,12 @@ fn eat_size(edit scanner: Scanner) -> (Number, Form)? {
 
   start = scanner.offset()
   scanner.skip_while(digits)
-  if scanner.rest.starts_with(".") and scanner.rest.get(1) is some('0'..='9') {
+  if is_at_decimal_point(scanner) {
     _ = scanner.eat(".")
     scanner.skip_while(digits)
+
+    // "1.000.000.000" is one number, and not 1.000 with two deviations of .000.
+    if is_at_decimal_point(scanner) { return none }
     return (try Number.parse(scanner.text_since(start)), :decimal)
   }
 
@@ -44,6 +47,10 @@ fn eat_size(edit scanner: Scanner) -> (Number, Form)? {
   }
 
   (whole, :whole)
+}
+
+fn is_at_decimal_point(scanner: Scanner) -> Bool {
+  scanner.rest.starts_with(".") and scanner.rest.get(1) is some('0'..='9')
 }
 
 // Consumes a fraction of the kind that inches come in, or else consumes nothing.
