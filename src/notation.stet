@@ -51,11 +51,11 @@ pub fn read_temperatures(text: Str) -> Interval {
 pub fn read_general_tolerance(text: Str, wanted: Unit) -> Tolerance {
   tolerance = parse_tolerance(text, wanted.measure)
     else fail Unreadable { reason: "isn't a tolerance of {wanted.measure.noun}" }
-  if tolerance is :deviations(first, second) {
-    for term in [first, second] { _ = term.deviation(Number(0), none, wanted) }
-  }
-
-  tolerance
+  :deviations(written_first, written_second) = tolerance else return tolerance
+  first = written_first.with_suffix_of(written_second)
+  second = written_second.with_suffix_of(written_first)
+  for term in [first, second] { _ = term.deviation(Number(0), none, wanted) }
+  :deviations(first, second)
 }
 
 // Reads ratings at rising temperatures, such as "10 bar @ -20 to 80 C; 6 bar @ 120 C".
@@ -106,14 +106,26 @@ fn parse_tolerance(text: Str, measure: Measure) -> Tolerance? {
   _ = scanner.eat_token("/")
   second = try terms.eat(edit scanner, measure)
   if not (is_deviation(first) and is_deviation(second) and is_finished(scanner)) { return none }
-  :deviations(first.with_suffix_of(second), second.with_suffix_of(first))
+  :deviations(first, second)
 }
 
 fn is_deviation(term: Term) -> Bool { term.has_sign or term.amount.sign() == 0 }
 
 fn apply_tolerance(nominal: Term, tolerance: Tolerance, in_units: Units) -> Interval {
   match tolerance {
-    :deviations(first, second) => apply_deviations(nominal, first, second, in_units)
+    :deviations(first, second) => {
+      // A deviation of zero is the same in any unit.
+      if second.amount.sign() != 0 {
+        refuse_unclear_unit(first, second, nominal.unit() else in_units.assumed)
+      }
+
+      apply_deviations(
+        nominal,
+        first.with_suffix_of(second),
+        second.with_suffix_of(first),
+        in_units,
+      )
+    }
     :class(class) => {
       limits = class.limits(nominal.level(in_units.assumed, :millimeter))
         else fail Unreadable { reason: "is outside the sizes that have ISO classes here" }
@@ -153,6 +165,21 @@ fn can_share(tolerance_unit: Unit, column_unit: Unit?) -> Bool {
   }
 }
 
+// A unit after a pair is for both, but one after the first may be for it alone. In a column of °F,
+// "-40 C to 212" may end at 212 °C or at 212 °F.
+fn refuse_unclear_unit(first: Term, second: Term, usual_unit: Unit?) {
+  if second.suffix is not none { return }
+  is_clear = match first.suffix {
+    none => true
+    some(:unit(written)) => written == (usual_unit else written)
+    some(:percent) => false
+  }
+
+  if not is_clear {
+    fail Unreadable { reason: "needs a unit on its last number" }
+  }
+}
+
 // Reads the rest of "24.99 to 25.01", "24.99-25.01" or "1.0000/0.9995".
 fn read_other_limit(edit scanner: Scanner, first: Term, in_units: Units) -> Interval {
   unknown = Unreadable { reason: "isn't a known way to write {in_units.wanted.measure.noun}" }
@@ -166,6 +193,7 @@ fn read_other_limit(edit scanner: Scanner, first: Term, in_units: Units) -> Inte
   separator = eat_separator(edit scanner) else fail unknown
   second = terms.eat(edit scanner, in_units.wanted.measure) else fail unknown
   if not is_finished(scanner) { fail unknown }
+  refuse_unclear_unit(first, second, in_units.assumed)
   a = first.with_suffix_of(second).level(in_units.assumed, in_units.wanted)
   b = second.with_suffix_of(first).level(in_units.assumed, in_units.wanted)
   if separator != "/" {

@@ -71,6 +71,15 @@ test "a date, or a number with several points, isn't a size with two deviations"
   expect meaning(each("25 -1 -2", "25-1/-2", "25-1.0-2.0")) == "23 to 24"
 }
 
+test "a unit on the first of two numbers isn't taken to be the second's, against the usual one" {
+  unclear = Unreadable { reason: "needs a unit on its last number" }
+  expect meaning(each("25 +5%/-0.1", "25 mm +20 um/-0.01", "1 in to 30")) fails unclear
+  expect meaning(each("-40 C to 212", "-40 C to 0"), :fahrenheit, :celsius) fails unclear
+  expect meaning(each("25 mm +20 um/0", "25 +0.02 mm/-0", "25 mm to 25.02")) == "25 to 25.02"
+  expect meaning(each("1 in to 2", "1 +1 in/-0"), none) == "25.4 to 50.8"
+  expect meaning("1 in +0.1 in/-0.1") == "22.86 to 27.94"
+}
+
 test "a size isn't taken to be in micrometers because its tolerance is" {
   expect meaning(each("25 0/-10 um", "1 ±2 thou"), none) fails Unreadable { .. }
 }
