@@ -188,7 +188,8 @@ fn read_other_limit(edit scanner: Scanner, first: Term, in_units: Units) -> Inte
   if scanner.rest.starts_with(" -") and not scanner.rest.starts_with(" - ") { fail unknown }
 
   // ".1...5" may end at 5 or at .5.
-  if scanner.text.starts_with(".") and scanner.rest.starts_with("...") { fail unknown }
+  omits_zeros = scanner.text.bytes.first_where(byte => byte.is_digit() or byte == '.') == '.'
+  if omits_zeros and scanner.rest.starts_with("...") { fail unknown }
 
   separator = eat_separator(edit scanner) else fail unknown
   second = terms.eat(edit scanner, in_units.wanted.measure) else fail unknown

@@ -60,6 +60,11 @@ test "what could mean two things is refused" {
   expect meaning("25", none) fails Unreadable { reason: "has no unit" }
 }
 
+test "three dots are refused where the last may be a decimal point" {
+  expect meaning(each("-.1...5", "+.1...5", "Ø.1...5")) fails Unreadable { .. }
+  expect meaning(each("-0.1...5", "-.1 ... 5", "-.1..5")) == "-0.1 to 5"
+}
+
 test "one size in two units, or a tolerance alone, isn't a range" {
   text = each("1.000/25.4", "25.4 mm/1.0 in", "25.4/0.1", "+0.02/-0.01", "1.25/2")
   expect meaning(text) fails Unreadable { .. }
