@@ -24,8 +24,9 @@ Each has an answer for now, which is the cautious one where there was a choice.
 6. Every substitution and near miss is listed, with exactly the attributes that block it.
 
 ## Other rules
-- A blank cell is a missing value, and so is a placeholder such as `N/A`, `TBD`, `-` or `#REF!`,
-  unless a synonym gives it a meaning. A general tolerance applies in both cases.
+- A blank cell is a missing value, and so is a placeholder such as `N/A`, `unknown`, `#REF!` or any
+  dash, unless a synonym gives it a meaning. What a synonym gives is never a placeholder, unless it's
+  blank. A general tolerance applies in both cases.
 - Words, synonyms, column names and unit symbols are case-sensitive. Space around a cell is ignored.
 - A notation that could mean two things is unreadable: a lone deviation (`25 -0.1`), a fraction of
   anything but inches, a percentage of a temperature, an undeclared comma, a date (`2027-01-02`),

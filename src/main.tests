@@ -60,6 +60,67 @@ test "two blank ratings are a near miss, unless none are wanted" with scenarios 
   })
 }
 
+// This is written out apart from the program's list, so that a word can't be lost from that.
+const ways_to_say_nothing: List<Text> = [
+  "",
+  " ",
+  "\u{a0}",
+  "-",
+  "---",
+  "\u{2010}",
+  "\u{2013}",
+  "\u{2014}",
+  "\u{2015}",
+  "\u{2212}",
+  "?",
+  "??",
+  ".",
+  "...",
+  "…",
+  "*",
+  "N/A",
+  "N.A.",
+  "N.A",
+  "NA",
+  "NaN",
+  "NULL",
+  "TBA",
+  "TBC",
+  "TBD",
+  "Unknown",
+  "Unspecified",
+  "Not applicable",
+  "Not available",
+  "Not specified",
+  "On request",
+  "#N/A",
+  "#NAME?",
+  "#REF!",
+  "#VALUE!",
+  "#DIV/0!",
+  "#NUM!",
+  "#NULL!",
+  "#SPILL!",
+  "#CALC!",
+]
+
+test "two catalogs that have the same placeholder don't agree on a required word" with scenarios {
+  var their_rows = "", our_rows = "", expected: Text = header
+  cells = ways_to_say_nothing.flat_map(cell => [cell, cell.lower_ascii(), " {cell.upper_ascii()} "])
+  for i, cell in cells {
+    // Sizes and ratings differ from row to row, so only parts with the same number are near.
+    their_rows.add("T{i},{i + 1} mm ±0.1,{i} bar,{cell}\n")
+    our_rows.add("S{i},{i + 1} ±0.1,{i},{cell}\n")
+    expected.add("T{i},S{i},near_miss,color,color,,color: missing from both\n")
+  }
+
+  with_catalogs(their_rows, our_rows, () => {
+    write_file("r.json", rules.replace(`"required": false`, `"required": true`))
+    run = run_command(inputs)
+    expect run.exit_code == 0 and run.stdout == expected
+  })
+}
+
 test "an unreadable cell blocks its part, and the exit code is 1" with scenarios {
   with_catalogs("T1,1 ±0.001,50,red", "S1,25.4 ±0.0254,high,red", () => {
     run = run_command(inputs)

@@ -71,15 +71,17 @@ fn Source.content(self, cell: Str, number_marks: Marks) -> Text? {
 
 const placeholders: List<Text> = [
   "n/a", "n.a.", "n.a", "na", "nan", "null", "tba", "tbc", "tbd", "unknown", "unspecified",
-  "not available", "not specified", "on request", "#n/a", "#name?", "#ref!", "#value!", "#div/0!",
-  "#num!", "#null!",
+  "not applicable", "not available", "not specified", "on request", "#n/a", "#name?", "#ref!",
+  "#value!", "#div/0!", "#num!", "#null!", "#spill!", "#calc!",
 ]
 
 // Two catalogs that both say "N/A" haven't agreed on anything.
 fn is_placeholder(cell: Str) -> Bool {
-  cell.char_list().all(c => c is '-' | '\u{2013}' | '\u{2014}' | '?' | '.' | '*')
+  cell.char_list().all(c => is_dash(c) or c is '?' | '.' | '…' | '*')
     or placeholders.any(word => cell.equals_no_case_ascii(word))
 }
+
+fn is_dash(c: Char) -> Bool { c is '-' | '\u{2010}'..='\u{2015}' | '\u{2212}' }
 
 fn uses_just_the_filled_cells(pattern: Pattern, contents: [Text?]) -> Bool {
   for position, content in contents {

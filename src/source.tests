@@ -6,6 +6,7 @@ test "a pattern joins columns" {
   expect Source.of_patterns([`{d} {up}/{low} um`, `{d}`], Map()).columns == ["d", "up", "low"]
   expect text_of([`{d} {up}/{low} um`], [" 25 ", "0", "-10"]) == "25 0/-10 um"
   expect text_of(["NBR"], []) == "NBR"
+  expect text_of([" "], []) is none
   expect text_of([`{d`], []) fails Invalid { .. }
 }
 
@@ -19,6 +20,11 @@ test "the pattern is chosen by which cells are filled, and none of them is dropp
 
 test "a placeholder is a missing value" {
   expect text_of([`{a}`], [each("", " \u{a0}", "-", "—", "??", "N/A", "TBD", "#REF!")]) is none
+}
+
+test "a word that only looks like a placeholder is a value" {
+  word = each("NA49", "N", "none", "0", "-2RS", "?a", "unknown 2", "+")
+  expect text_of([`{a}`], [word]) == word
 }
 
 test "synonyms come before placeholders and number marks" {
