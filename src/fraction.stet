@@ -6,6 +6,10 @@ pub spec fn Fraction.at_most(self, other: Fraction) -> Bool {
   @top * other.bottom <= other.top * @bottom
 }
 
+pub spec fn Fraction.is_same_as(self, other: Fraction) -> Bool {
+  @top * other.bottom == other.top * @bottom
+}
+
 pub spec fn Fraction.negated(self) -> Fraction { Fraction { top: -@top, bottom: @bottom } }
 
 pub spec fn Fraction.plus(self, other: Fraction) -> Fraction {
@@ -24,6 +28,86 @@ pub proof fn multiplying_keeps_order(a: Fraction, b: Fraction, c: Fraction) {
   require c.top > 0
 
   claim a.times(c).at_most(b.times(c)) == a.at_most(b)
+}
+
+pub proof fn same_factor(x: Fraction, a: Fraction, b: Fraction, product: Fraction) {
+  require a.times(b).is_same_as(product)
+
+  claim x.times(a).times(b).is_same_as(x.times(product))
+}
+
+// On a scale, a reading r stands for (r + offset) × size. If `start` on one scale is `end` on
+// another, then equal steps from there lead to equal readings.
+pub proof fn same_from_a_common_point(
+  x: Fraction,
+  start: Fraction,
+  offset: Fraction,
+  size: Fraction,
+  step: Fraction,
+  end: Fraction,
+  other_offset: Fraction,
+  other_size: Fraction,
+) {
+  require start.plus(offset).times(size).is_same_as(end.plus(other_offset).times(other_size))
+  require step.times(other_size).is_same_as(x.plus(start.negated()).times(size))
+
+  claim step.plus(end).plus(other_offset).times(other_size).is_same_as(x.plus(offset).times(size))
+
+  (from_start, to_start) = (x.plus(start.negated()), start.plus(offset))
+  to_end = end.plus(other_offset)
+  adding_regroups(step, end, other_offset)
+  multiplying_distributes(step, to_end, other_size)
+  same_sums(
+    step.times(other_size),
+    to_end.times(other_size),
+    from_start.times(size),
+    to_start.times(size),
+  )
+  multiplying_distributes(from_start, to_start, size)
+  adding_cancels(x, start, offset)
+  same_products(from_start.plus(to_start), x.plus(offset), size)
+
+  // Those four steps make a chain.
+  first = step.plus(to_end).times(other_size)
+  second = step.times(other_size).plus(to_end.times(other_size))
+  third = from_start.times(size).plus(to_start.times(size))
+  fourth = from_start.plus(to_start).times(size)
+  same_is_transitive(first, second, third)
+  same_is_transitive(first, third, fourth)
+  same_is_transitive(first, fourth, x.plus(offset).times(size))
+}
+
+proof fn adding_regroups(a: Fraction, b: Fraction, c: Fraction) {
+  claim a.plus(b).plus(c) == a.plus(b.plus(c))
+}
+
+proof fn adding_cancels(a: Fraction, b: Fraction, c: Fraction) {
+  claim a.plus(b.negated()).plus(b.plus(c)).is_same_as(a.plus(c))
+}
+
+proof fn multiplying_distributes(a: Fraction, b: Fraction, c: Fraction) {
+  claim a.plus(b).times(c).is_same_as(a.times(c).plus(b.times(c)))
+}
+
+proof fn same_products(a: Fraction, b: Fraction, c: Fraction) {
+  claim if a.is_same_as(b) { a.times(c).is_same_as(b.times(c)) }
+}
+
+proof fn same_sums(a: Fraction, b: Fraction, c: Fraction, d: Fraction) {
+  claim if a.is_same_as(c) and b.is_same_as(d) { a.plus(b).is_same_as(c.plus(d)) }
+}
+
+pub proof fn same_is_transitive(a: Fraction, b: Fraction, c: Fraction) {
+  claim if a.is_same_as(b) and b.is_same_as(c) { a.is_same_as(c) }
+}
+
+pub proof fn same_order(a: Fraction, b: Fraction, c: Fraction, d: Fraction) {
+  claim if a.is_same_as(c) and b.is_same_as(d) { a.at_most(b) == c.at_most(d) }
+
+  order_is_transitive(c, a, b)
+  order_is_transitive(c, b, d)
+  order_is_transitive(a, c, d)
+  order_is_transitive(a, d, b)
 }
 
 pub proof fn order_is_transitive(a: Fraction, b: Fraction, c: Fraction) {

@@ -1,6 +1,7 @@
 // Units, and exact conversions between them.
 import ./fraction { Fraction }
 import ./number { Number }
+import ./si
 
 pub table Measure | noun: Str {
   plain           | "a plain number"
@@ -78,6 +79,11 @@ fn Unit.zero(self) -> Number {
 pub fn convert_difference(amount: Number, from: Unit, to: Unit) -> Number {
   require from.measure == to.measure
 
+  claim si.difference(result.exact(), to).is_same_as(si.difference(amount.exact(), from)) by {
+    sizes_are_as_defined(from, to)
+    fraction.same_factor(amount.exact(), factor(from, to), si.size_of(to), si.size_of(from))
+  }
+
   if from == to { return amount }
   amount.times(Number(from.top, from.bottom)).divided_by(Number(to.top, to.bottom))
 }
@@ -85,8 +91,12 @@ pub fn convert_difference(amount: Number, from: Unit, to: Unit) -> Number {
 pub fn convert(amount: Number, from: Unit, to: Unit) -> Number {
   require from.measure == to.measure
 
+  claim si.level(result.exact(), to).is_same_as(si.level(amount.exact(), from))
+
   if from == to { return amount }
-  convert_difference(amount.minus(from.zero()), from, to).plus(to.zero())
+  above_zero = convert_difference(amount.minus(from.zero()), from, to)
+  proof counting_from_zero(amount.exact(), from, above_zero.exact(), to)
+  above_zero.plus(to.zero())
 }
 
 // A conversion keeps the order of any two amounts, so it can't hide a difference or make one.
@@ -95,18 +105,62 @@ pub proof fn conversion_keeps_order(a: Number, b: Number, from: Unit, to: Unit) 
 
   claim number.at_most(convert(a, from, to), convert(b, from, to)) == number.at_most(a, b)
 
-  if from.zero() returns start and to.zero() returns end {
-    size = Fraction { top: from.top, bottom: from.bottom }
-    per_unit = Fraction { top: to.bottom, bottom: to.top }
-    x = a.exact().plus(start.exact().negated())
-    y = b.exact().plus(start.exact().negated())
-    fraction.adding_keeps_order(a.exact(), b.exact(), start.exact().negated())
-    fraction.multiplying_keeps_order(x, y, size)
-    fraction.multiplying_keeps_order(x.times(size), y.times(size), per_unit)
-    fraction.adding_keeps_order(
-      x.times(size).times(per_unit),
-      y.times(size).times(per_unit),
+  if convert(a, from, to) returns new_a and convert(b, from, to) returns new_b {
+    si.levels_keep_order(a.exact(), b.exact(), from)
+    si.levels_keep_order(new_a.exact(), new_b.exact(), to)
+    fraction.same_order(
+      si.level(new_a.exact(), to),
+      si.level(new_b.exact(), to),
+      si.level(a.exact(), from),
+      si.level(b.exact(), from),
+    )
+  }
+}
+
+spec fn factor(from: Unit, to: Unit) -> Fraction {
+  Fraction { top: from.top * to.bottom, bottom: from.bottom * to.top }
+}
+
+proof fn sizes_are_as_defined(from: Unit, to: Unit) {
+  require from.measure == to.measure
+
+  claim factor(from, to).times(si.size_of(to)).is_same_as(si.size_of(from)) by {
+    cases from
+    cases to
+  }
+}
+
+proof fn zeros_are_as_defined(from: Unit, to: Unit) {
+  require from.measure == to.measure
+
+  claim si.level(from.zero().exact(), from).is_same_as(si.level(to.zero().exact(), to)) by {
+    cases from
+    cases to
+  }
+}
+
+proof fn counting_from_zero(reading: Fraction, from: Unit, step: Fraction, to: Unit) {
+  require from.measure == to.measure
+
+  claim if si.difference(step, to)
+      .is_same_as(si.difference(reading.plus(from.zero().exact().negated()), from)) {
+    si.level(step.plus(to.zero().exact()), to).is_same_as(si.level(reading, from))
+  }
+
+  if from.zero() returns start
+      and to.zero() returns end
+      and si.difference(step, to)
+        .is_same_as(si.difference(reading.plus(start.exact().negated()), from)) {
+    zeros_are_as_defined(from, to)
+    fraction.same_from_a_common_point(
+      reading,
+      start.exact(),
+      si.offset_of(from),
+      si.size_of(from),
+      step,
       end.exact(),
+      si.offset_of(to),
+      si.size_of(to),
     )
   }
 }

@@ -1,4 +1,5 @@
 import ./helpers { decimal }
+import ./notation
 
 fn is_exactly(left: Str, right: Str) -> Bool {
   [amount, from] = left.words().list() else panic("an amount and a unit")
@@ -57,4 +58,28 @@ test "converting there and back loses nothing" {
 test "no two units share a symbol" {
   owner = each(Unit.all)
   for symbol in owner.symbols.words() { expect Unit.from_symbol(symbol) == owner }
+}
+
+test "a unit's other symbols mean the same" {
+  (symbols, expected) = each(
+    ("um \u{b5}m \u{3bc}m", Unit.micrometer),
+    ("in inch inches \" \u{2033}", Unit.inch),
+    ("MPa N/mm2 N/mm²", Unit.megapascal),
+    ("kgf/cm2 kgf/cm²", Unit.kgf_per_cm2),
+    ("C °C", Unit.celsius),
+    ("F °F", Unit.fahrenheit),
+    ("rpm RPM r/min", Unit.rpm),
+    ("ft/min fpm", Unit.foot_per_minute),
+    ("lb lbs", Unit.pound),
+    ("deg °", Unit.degree),
+  )
+  for symbol in symbols.words() { expect unit(symbol) == expected }
+}
+
+test "a symbol in a cell isn't taken for another that it begins with" {
+  owner = each(Unit.all)
+  for symbol in owner.symbols.words() {
+    amount = notation.read_amount("7 {symbol}", notation.Units { assumed: none, wanted: owner })
+    expect amount == :single(Number(7))
+  }
 }
