@@ -2,7 +2,7 @@
 // and doesn't exist outside them. Temperatures are in °C.
 import ./fraction { Fraction }
 import ./interval { Interval }
-import ./number { Number }
+import ./number { Number, at_most }
 
 pub data Point { temperature: Number, rating: Number }
 
@@ -21,8 +21,38 @@ spec fn fill(pieces: [Piece], span: Interval) -> Bool {
   }
 }
 
-// Returns none unless there's a point, and each is hotter than the one before.
+spec fn Piece.passes_through(self, point: Point) -> Bool {
+  @exact_at(point.temperature.exact()).is_same_as(point.rating.exact())
+}
+
+// Only one straight line passes through two points, so this settles every rating between them.
+spec fn Piece.joins(self, cold: Point, hot: Point) -> Bool {
+  @span.low == cold.temperature
+    and @span.high == hot.temperature
+    and @passes_through(cold)
+    and @passes_through(hot)
+}
+
+// The curve has a piece from each point to the next, and nothing else.
+pub spec fn Curve.joins(self, points: [Point]) -> Bool {
+  last = points.size - 1
+  last >= 0
+    and @span.low == points[0].temperature
+    and @span.high == points[last].temperature
+    and @pieces.size == max(last, 1)
+    and every i, piece in @pieces { piece.joins(points[i], points[min(i + 1, last)]) }
+}
+
+spec fn get_hotter(points: [Point]) -> Bool {
+  every i in 1..points.size {
+    not at_most(points[i].temperature, points[i - 1].temperature)
+  }
+}
+
 pub fn Curve.through(points: [Point]) -> Curve? {
+  claim (result is not none) == (points.size > 0 and get_hotter(points))
+  claim if result is some(curve) { curve.joins(points) }
+
   first = try points.first()
   var span = Interval.point(first.temperature), pieces = List<Piece>()
   if points.size == 1 {
@@ -32,28 +62,42 @@ pub fn Curve.through(points: [Point]) -> Curve? {
   for i in 1..points.size {
     invariant span.low == first.temperature and span.high == points[i - 1].temperature
     invariant if i > 1 or points.size == 1 { fill(pieces, span) }
+    invariant get_hotter(points[..i])
+    invariant pieces.size == if points.size == 1 { 1 } else { i - 1 }
+    invariant every k, piece in pieces {
+      piece.joins(points[k], points[min(k + 1, points.size - 1)])
+    }
 
     cold = points[i - 1]
     hot = points[i]
-    width = hot.temperature.minus(cold.temperature)
-    if width.sign() <= 0 { return none }
+    if hot.temperature.is_at_most(cold.temperature) { return none }
     proof fraction.order_is_transitive(
       first.temperature.exact(),
       cold.temperature.exact(),
       hot.temperature.exact(),
     )
-    slope = hot.rating.minus(cold.rating).divided_by(width)
-    intercept = cold.rating.minus(slope.times(cold.temperature))
-    pieces.push(Piece {
-      span: Interval.between(cold.temperature, hot.temperature),
-      slope,
-      intercept,
-    })
-
+    pieces.push(Piece.between(cold, hot))
     span = Interval.between(first.temperature, hot.temperature)
   }
 
   Curve { span, pieces }
+}
+
+fn Piece.between(cold: Point, hot: Point) -> Piece {
+  require cold.temperature.is_below(hot.temperature)
+
+  claim result.joins(cold, hot)
+
+  slope = hot.rating.minus(cold.rating).divided_by(hot.temperature.minus(cold.temperature))
+  intercept = cold.rating.minus(slope.times(cold.temperature))
+  proof fraction.line_joins_its_points(
+    cold.temperature.exact(),
+    cold.rating.exact(),
+    hot.temperature.exact(),
+    hot.rating.exact(),
+    slope.exact(),
+  )
+  Piece { span: Interval.between(cold.temperature, hot.temperature), slope, intercept }
 }
 
 pub spec fn Piece.exact_at(self, temperature: Fraction) -> Fraction {
@@ -141,4 +185,57 @@ proof fn every_point_between(lower: Piece, upper: Piece, span: Interval) {
       span.high.exact(),
     )
   }
+}
+
+// The harm that must never happen: a part passes although, at some temperature that's compared, the
+// two catalogs themselves list it as the worse one.
+pub proof fn listed_ratings_are_in_order(
+  lower: [Point],
+  upper: [Point],
+  span: Interval,
+  i: Size,
+  j: Size,
+) {
+  require i < lower.size and j < upper.size
+  require lower[i].temperature.exact().is_same_as(upper[j].temperature.exact())
+  require span.holds(lower[i].temperature.exact())
+
+  claim if Curve.through(lower) is some(a)
+      and Curve.through(upper) is some(b)
+      and find_crossing(a, b, span) is none {
+    at_most(lower[i].rating, upper[j].rating)
+  }
+
+  if Curve.through(lower) returns some(a)
+      and Curve.through(upper) returns some(b)
+      and stays_under(a, b, span) {
+    t = lower[i].temperature.exact()
+    (low_piece, high_piece) = (a.pieces[max(i - 1, 0)], b.pieces[max(j - 1, 0)])
+    rates_a_point(low_piece, lower[i], t)
+    rates_a_point(high_piece, upper[j], t)
+    prove piece_stays_under(low_piece, high_piece, span)
+    prove is_under_at(low_piece, high_piece, t)
+    fraction.same_order(
+      low_piece.exact_at(t),
+      high_piece.exact_at(t),
+      lower[i].rating.exact(),
+      upper[j].rating.exact(),
+    )
+  }
+}
+
+proof fn rates_a_point(piece: Piece, end: Point, t: Fraction) {
+  require piece.passes_through(end) and t.is_same_as(end.temperature.exact())
+  require piece.span.low == end.temperature or piece.span.high == end.temperature
+
+  claim piece.span.holds(t) and piece.exact_at(t).is_same_as(end.rating.exact())
+
+  fraction.order_is_transitive(piece.span.low.exact(), end.temperature.exact(), t)
+  fraction.order_is_transitive(t, end.temperature.exact(), piece.span.high.exact())
+  fraction.same_on_a_line(piece.slope.exact(), piece.intercept.exact(), t, end.temperature.exact())
+  fraction.same_is_transitive(
+    piece.exact_at(t),
+    piece.exact_at(end.temperature.exact()),
+    end.rating.exact(),
+  )
 }

@@ -114,6 +114,29 @@ pub proof fn order_is_transitive(a: Fraction, b: Fraction, c: Fraction) {
   claim if a.at_most(b) and b.at_most(c) { a.at_most(c) }
 }
 
+pub proof fn same_on_a_line(m: Fraction, c: Fraction, t: Fraction, u: Fraction) {
+  claim if t.is_same_as(u) { m.times(t).plus(c).is_same_as(m.times(u).plus(c)) }
+
+  prove if t.is_same_as(u) { m.times(t).is_same_as(m.times(u)) }
+
+  same_sums(m.times(t), c, m.times(u), c)
+}
+
+// The line with slope m that starts from (t, r) reaches (u, s), if m is the rise over the run.
+pub proof fn line_joins_its_points(
+  t: Fraction,
+  r: Fraction,
+  u: Fraction,
+  s: Fraction,
+  m: Fraction,
+) {
+  require m.times(u.plus(t.negated())).is_same_as(s.plus(r.negated()))
+
+  spec c = r.plus(m.times(t).negated())
+  claim m.times(t).plus(c).is_same_as(r)
+  claim m.times(u).plus(c).is_same_as(s)
+}
+
 // If the line m × t + c is under the line n × t + d at `low` and `high`, it's under it in between.
 pub proof fn lines_keep_order(
   m: Fraction,

@@ -80,6 +80,8 @@ pub fn Number.times(self, other: Number) -> Number {
 pub fn Number.divided_by(self, divisor: Number) -> Number {
   require divisor.sign() > 0
 
+  claim result.exact().times(divisor.exact()).is_same_as(@exact())
+
   Number {
     numerator: @numerator.mul(divisor.denominator),
     denominator: @denominator.mul(divisor.numerator),
