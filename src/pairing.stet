@@ -1,6 +1,6 @@
 // How two parts relate, once every rule has been applied in both directions.
 import ./fraction { Fraction }
-import ./rule { Rule, Value, allows }
+import ./rule { Rule, Value, allows, is_waived, satisfies }
 
 // A part has a value for each of its family's rules, in the rules' order.
 pub data Part { number: Text, family: Text, values: List<Value> }
@@ -90,6 +90,21 @@ pub fn blockers(rules: [Rule], replacement: Part, original: Part) -> List<Int> {
 
 // Returns the positions of the optional rules that were skipped for want of a value.
 pub fn unchecked(rules: [Rule], theirs: Part, ours: Part) -> List<Int> {
+  require theirs.values.size == rules.size and ours.values.size == rules.size
+
+  claim result
+    == range_list(0, rules.size).filter(i => is_waived(rules[i], ours.values[i], theirs.values[i]))
+
+  // A rule that neither blocks nor is listed here has really been met, in whichever direction.
+  claim every i, each_rule in rules {
+    if not result.has(i) {
+      allows(each_rule, ours.values[i], theirs.values[i])
+          == satisfies(each_rule, ours.values[i], theirs.values[i])
+        and allows(each_rule, theirs.values[i], ours.values[i])
+          == satisfies(each_rule, theirs.values[i], ours.values[i])
+    }
+  }
+
   var found = List<Int>()
   for i, each_rule in rules {
     if not each_rule.is_required

@@ -54,6 +54,8 @@ pub data Found { position: Size, relation: Relation }
 pub fn Stock.new(rules: [Rule], take parts: List<Part>, max_blockers: Size) -> Stock {
   require parts.all(part => part.values.size == rules.size)
 
+  claim result.rules == rules and result.parts == old parts and result.max_blockers == max_blockers
+
   var columns = Map<Size, Column>()
   for i, each_rule in rules {
     if each_rule.demand is :equal | :fit_within { columns[i] = Column(parts, i) }
@@ -63,6 +65,23 @@ pub fn Stock.new(rules: [Rule], take parts: List<Part>, max_blockers: Size) -> S
 }
 
 // The closest relations come first, and parts with the same one keep their catalog's order.
+spec fn Found.comes_before(self, other: Found) -> Bool {
+  if @relation == other.relation {
+    @position < other.position
+  } else {
+    closeness(@relation) > closeness(other.relation)
+  }
+}
+
+spec fn closeness(relation: Relation) -> Int {
+  match relation {
+    :equivalent => 3
+    :ours_replaces_theirs => 2
+    :theirs_replaces_ours => 1
+    :near_miss => 0
+  }
+}
+
 pub fn Stock.find(self, theirs: Part) -> List<Found> {
   require theirs.values.size == @rules.size
 
@@ -77,6 +96,13 @@ pub fn Stock.find(self, theirs: Part) -> List<Found> {
     }
   }
 
+  // No part is listed twice, and the list is in order.
+  claim every j in 0..result.size {
+    every i in 0..j {
+      result[i].position != result[j].position and result[i].comes_before(result[j])
+    }
+  }
+
   var found = List<Found>()
   for position, sure_blockers in @count_sure_blockers(theirs) {
     invariant every p in 0..position {
@@ -87,6 +113,10 @@ pub fn Stock.find(self, theirs: Part) -> List<Found> {
 
     invariant every pair in found {
       pair.position < position and pair.relation == @relation_at(pair.position, theirs)
+    }
+
+    invariant every j in 0..found.size {
+      every i in 0..j { found[i].position < found[j].position }
     }
 
     prove if sure_blockers > @max_blockers { @relation_at(position, theirs) is none } by {
