@@ -1,135 +1,415 @@
 // Compares the whole report with a plain model of the spec, which uses whole numbers and tries each
-// size and each degree. Their catalog is in inches and °F, and ours in millimeters and °C.
+// size and each degree. The rules, the mapping and both catalogs are written out as text, with
+// their catalog in one set of units and °F, and ours in another and °C.
 import ./catalog
 import ./mapping
 import ./rulebook
 
 type Step = Int where 0 <= it <= 2
-type Color = red | blue
+type Steps = List<Step> where 1 <= it.size <= 3
 
-// Sizes are in steps of 0.001 in above 1 in. Ratings are in bar, at 0 °C and at `hottest`.
-data Bore { low: Step, width: Step }
-data Rating { cold: Step, hot: Step, hottest: Step }
-data Model { is_seal: Bool, bore: Bore?, rating: Rating?, load: Step, color: Color? }
+// A rating for every 5 or 10 °C, starting from 0 or 5 °C.
+data Ratings { starts_warm: Bool, is_spread: Bool, steps: Steps }
 
-const family_rules = `
-  [{"attribute": "bore", "must": "fit_within", "unit": "mm"},
-   {"attribute": "rating", "must": "meet_or_exceed", "unit": "psi"},
-   {"attribute": "load", "must": "meet_or_exceed", "unit": "kN"},
-   {"attribute": "color", "must": "equal", "required": false}]
-  `
+type Cell = blank | placeholder | garbled | amount(Step) | limits(Step, Step) | rated(Ratings)
 
-const layout = `
-  {"part": "part", "family": {"column": "family"}, "attributes": {"bore": {"column": "bore"},
-   "rating": {"column": "rating", "unit": "bar"}, "load": {"column": "load"},
-   "color": {"column": "color"}}}
-  `
+// Bearings have the seals' rules in reverse, and belts have none.
+type Family = seal | bearing | belt
+data Row { family: Family, cells: [Cell; 4] }
 
-fn Rating.top(self) -> Int { 10 + 5 * @hottest }
+type Must = be_the_same_word | equal | fit_within | cover | meet_or_exceed | not_exceed
+type Setting = plain | general_tolerance | derating
 
-// The rating at a temperature, times `top`.
-fn Rating.scaled_at(self, t: Int) -> Int { @cold * (@top() - t) + @hot * t }
-
-fn model_blockers(replacement: Model, original: Model) -> List<Text> {
-  var fits = false, is_as_strong = false, blockers = List<Text>()
-  if replacement.bore is some(r) and original.bore is some(o) {
-    fits = true
-    for size in r.low..=r.low + r.width {
-      if not (o.low <= size <= o.low + o.width) { fits = false }
-    }
-  }
-
-  if replacement.rating is some(r) and original.rating is some(o) {
-    is_as_strong = true
-    for t in 0..=o.top() {
-      if t > r.top() or r.scaled_at(t) * o.top() < o.scaled_at(t) * r.top() { is_as_strong = false }
-    }
-  }
-
-  if not fits { blockers.push("bore") }
-  if not is_as_strong { blockers.push("rating") }
-  if replacement.load < original.load { blockers.push("load") }
-  if replacement.color is some(r) and original.color is some(o) and r != o {
-    blockers.push("color")
-  }
-
-  blockers
+table Service | text: Str   | coldest: Int | hottest: Int {
+  one_degree  | "41 F"      | 5            | 5
+  span        | "3 to 12 C" | 3            | 12
 }
 
-// The report's rows, without their details.
-fn model_rows(theirs: [Model], ours: [Model], max_blockers: Int) -> List<Text> {
-  var rows = List<Text>()
-  for t, their in theirs {
-    rows_before = rows.size
-    for wanted in ["equivalent", "ours_replaces_theirs", "theirs_replaces_ours", "near_miss"] {
-      for o, our in ours {
-        forward = model_blockers(our, their)
-        backward = model_blockers(their, our)
-        relation = match (forward.size, backward.size) {
-          (0, 0) => "equivalent"
-          (0, _) => "ours_replaces_theirs"
-          (_, 0) => "theirs_replaces_ours"
-          else => if min(forward.size, backward.size) <= max_blockers { "near_miss" } else { "far" }
-        }
+// A step is the same amount in both catalogs. Here it's in ten-thousandths of each one's unit.
+table Measure | rule_unit: Str | their_unit: Str | their_step: Int | our_unit: Str | our_step: Int {
+  length      | "mm"           | "in"            | 10              | "mm"          | 254
+  force       | "kN"           | "lbf"           | 1_000_000_000   | "kgf"         | 453_592_370
+  pressure    | "psi"          | "bar"           | 10_000          | "MPa"         | 1000
+}
 
-        if relation != wanted or our.is_seal != their.is_seal { continue }
-        skipped = if our.color is none or their.color is none { "color" } else { "" }
-        rows.push("P{t},P{o},{relation},{forward.join(" | ")},{backward.join(" | ")},{skipped}")
+// One attribute, with its rule and how each catalog maps it. What doesn't suit the rule is ignored.
+data Check {
+  must: Must,
+  is_optional: Bool = false,
+  service: Service? = none,
+  measure: Measure = :length,
+  theirs: Setting = :plain,
+  ours: Setting = :plain,
+}
+
+type Checks = List<Check> where 1 <= it.size <= 4 and not it[0].is_optional
+
+fn Check.is_rating(self) -> Bool { @must is :meet_or_exceed | :not_exceed }
+
+fn Check.at(self) -> Service? {
+  if @is_rating() { @service } else { none }
+}
+
+fn Check.setting(self, side: Side) -> Setting {
+  setting = if side == :ours { @ours } else { @theirs }
+  if @must == :be_the_same_word or (setting == :derating and not @is_rating()) {
+    :plain
+  } else {
+    setting
+  }
+}
+
+// The attributes' positions, in the order of the family's rules.
+fn Family.rule_order(self, checks: [Check]) -> List<Int> {
+  positions = List.filled_by(checks.size, i => i)
+  if self == :bearing { positions.reversed() } else { positions }
+}
+
+fn Ratings.temperature(self, i: Int) -> Int {
+  (if @starts_warm { 5 } else { 0 }) + i * if @is_spread { 10 } else { 5 }
+}
+
+// Under a rule for words, any cell that's filled in stands for one of three.
+fn Cell.word(self) -> Int? {
+  match self {
+    :blank | :placeholder => none
+    :garbled => 0
+    :amount(step) | :limits(step, _) => step
+    :rated(ratings) => ratings.steps[0]
+  }
+}
+
+// The model.
+
+// Ratings are in twentieths of a step, for each whole degree that has one.
+type Meaning =
+  | missing
+  | unreadable
+  | word(Int)
+  | exact(Int)
+  | between(Int, Int)
+  | by_degree(Map<Int, Int>)
+
+fn meaning_of(cell: Cell, check: Check, side: Side) -> Meaning {
+  if check.must == :be_the_same_word { return :word(cell.word() else return :missing) }
+  match (cell, check.setting(side)) {
+    (:blank | :placeholder, _) => :missing
+    (:amount(step), :plain) => :exact(step)
+    (:amount(step), :general_tolerance) => :between(step, step + 1)
+    (:amount(step), :derating) => :by_degree(derated(step))
+    (:limits(low, width), :plain | :general_tolerance) => :between(low, low + width)
+    (:rated(ratings), :plain | :derating) if check.is_rating() => :by_degree(interpolated(ratings))
+    else => :unreadable
+  }
+}
+
+// The full rating holds from 0 to 5 °C, and half of it is left at 15 °C.
+fn derated(step: Int) -> Map<Int, Int> {
+  var by_degree = Map<Int, Int>()
+  for t in 0..=15 { by_degree[t] = step * (20 - max(t - 5, 0)) }
+  by_degree
+}
+
+fn interpolated(ratings: Ratings) -> Map<Int, Int> {
+  var by_degree = Map<Int, Int>()
+  by_degree[ratings.temperature(0)] = 20 * ratings.steps[0]
+  for i in 1..ratings.steps.size {
+    (cold, hot) = (ratings.temperature(i - 1), ratings.temperature(i))
+    for t in cold..=hot {
+      by_degree[t] =
+        20 * (ratings.steps[i - 1] * (hot - t) + ratings.steps[i] * (t - cold)) / (hot - cold)
+    }
+  }
+
+  by_degree
+}
+
+fn Meaning.limits(self) -> (Int, Int)? {
+  match self {
+    :exact(step) => (step, step)
+    :between(low, high) => (low, high)
+    else => none
+  }
+}
+
+fn fits(inner: Meaning, outer: Meaning) -> Bool {
+  (:between(low, high), :between(least, most)) = (inner, outer) else return false
+  for size in low..=high {
+    if not (least <= size <= most) { return false }
+  }
+
+  true
+}
+
+fn is_rated_as_well(check: Check, replacement: Meaning, original: Meaning) -> Bool {
+  sign = if check.must == :not_exceed { -1 } else { 1 }
+  if replacement is :by_degree(offered) and original is :by_degree(needed) {
+    degrees = if check.at() is some(at) {
+      List.filled_by(at.hottest - at.coldest + 1, i => at.coldest + i)
+    } else {
+      needed.keys()
+    }
+
+    return degrees.all(
+      t => offered.has(t) and needed.has(t) and sign * offered[t] >= sign * needed[t]
+    )
+  }
+
+  (some(offered), some(needed)) = (replacement.limits(), original.limits()) else return false
+  check.at() is none and sign * offered.0 >= sign * needed.0 and sign * offered.1 >= sign * needed.1
+}
+
+type Outcome = passes | blocks | is_skipped
+
+fn outcome_of(check: Check, replacement: Meaning, original: Meaning) -> Outcome {
+  if replacement == :unreadable or original == :unreadable { return :blocks }
+  if replacement == :missing or original == :missing {
+    return if check.is_optional { :is_skipped } else { :blocks }
+  }
+
+  passes = match check.must {
+    :be_the_same_word => replacement == original
+    :equal => replacement.limits() == original.limits()
+    :fit_within => fits(replacement, original)
+    :cover => fits(original, replacement)
+    :meet_or_exceed | :not_exceed => is_rated_as_well(check, replacement, original)
+  }
+
+  if passes { :passes } else { :blocks }
+}
+
+data ModelPart { family: Family, meanings: List<Meaning> }
+
+fn model_parts(rows: [Row], checks: [Check], side: Side) -> List<ModelPart> {
+  rows.map(row => ModelPart {
+    family: row.family,
+    meanings: List.filled_by(checks.size, i => meaning_of(row.cells[i], checks[i], side)),
+  })
+}
+
+fn names_with(
+  wanted: Outcome,
+  checks: [Check],
+  replacement: ModelPart,
+  original: ModelPart,
+) -> List<Text> {
+  original.family.rule_order(checks)
+    .filter(i => outcome_of(checks[i], replacement.meanings[i], original.meanings[i]) == wanted)
+    .map(i => "a{i}")
+}
+
+const relations: List<Text> = [
+  "equivalent", "ours_replaces_theirs", "theirs_replaces_ours", "near_miss",
+]
+
+// A pair's row from its relation on, with just the attributes' names for its details.
+fn model_pair(checks: [Check], their: ModelPart, our: ModelPart, limit: Int) -> List<Text>? {
+  if our.family != their.family or our.family == :belt { return none }
+  forward = names_with(:blocks, checks, our, their)
+  backward = names_with(:blocks, checks, their, our)
+  relation = match (forward.size, backward.size) {
+    (0, 0) => "equivalent"
+    (0, _) => "ours_replaces_theirs"
+    (_, 0) => "theirs_replaces_ours"
+    (a, b) if min(a, b) <= limit => "near_miss"
+    else => return none
+  }
+
+  explained =
+    [forward, backward].flat_map(blockers => if blockers.size <= limit { blockers } else { [] })
+  skipped = names_with(:is_skipped, checks, our, their)
+  [
+    relation,
+    forward.join(" | "),
+    backward.join(" | "),
+    skipped.join(" | "),
+    Set.of(explained).keys().join(" "),
+  ]
+}
+
+fn warning_count(parts: [ModelPart]) -> Int {
+  unreadable = parts
+    .filter(part => part.family != :belt)
+    .sum(part => part.meanings.count(meaning => meaning == :unreadable))
+  unreadable + if parts.any(part => part.family == :belt) { 1 } else { 0 }
+}
+
+data Results { rows: List<Text>, summary: Text, warnings: (Int, Int) }
+
+fn model_results(checks: [Check], their_rows: [Row], our_rows: [Row], limit: Int) -> Results {
+  theirs = model_parts(their_rows, checks, :theirs)
+  ours = model_parts(our_rows, checks, :ours)
+  var rows = List<Text>(), closest = List<Text>()
+  for t, their in theirs {
+    pairs = ours.map(our => model_pair(checks, their, our, limit))
+    var listed = List<Text>()
+    for relation in relations {
+      for o, pair in pairs {
+        if pair is some(cells) and cells[0] == relation {
+          rows.push("T{t},O{o},{cells.join(",")}")
+          listed.push(relation)
+        }
       }
     }
 
-    if rows.size == rows_before { rows.push("P{t},,no_match,,,") }
+    closest.push(listed.first() else "no_match")
+    if listed.is_empty() {
+      details = if their.family == :belt { `there are no rules for the family "belt"` } else { "" }
+      rows.push("T{t},,no_match,,,,{details}")
+    }
   }
 
-  rows
+  counts =
+    (relations + ["no_match"]).map(name => "{closest.count(each_name => each_name == name)} {name}")
+  summary = "their parts, by closest match: {counts.join(", ")}"
+  Results { rows, summary, warnings: (warning_count(theirs), warning_count(ours)) }
 }
 
-fn inch_cells(part: Model) -> Text {
-  bore = part.bore.map(b => "1 in +.00{b.low + b.width}/+.00{b.low}") else ""
-  rating = part.rating.map(r => "{r.cold} @ 32 F; {r.hot} @ {32 + r.top() * 9 / 5} F") else ""
-  "{bore},{rating},{part.load * 100_000} lbf"
+// The same inputs as files, and what the program makes of them.
+
+fn Measure.unit(self, side: Side) -> Str {
+  if side == :ours { @our_unit } else { @their_unit }
 }
 
-fn metric_cells(part: Model) -> Text {
-  bore = part.bore.map(b => "{millimeters(b.low)}..{millimeters(b.low + b.width)} mm") else ""
-  rating = part.rating.map(r => "{r.cold} @ 0 C; {r.hot} @ {r.top()} C") else ""
-  "{bore},{rating},{part.load * 45_359}.{(part.load * 237).zero_pad(3)} kgf"
+fn Measure.amount(self, steps: Int, side: Side) -> Text {
+  scaled = steps * if side == :ours { @our_step } else { @their_step }
+  "{scaled / 10_000}.{(scaled % 10_000).zero_pad(4)}"
 }
 
-fn millimeters(step: Int) -> Text { "25.{4000 + step * 254}" }
+fn temperature_text(celsius: Int, side: Side) -> Text {
+  if side == :ours { "{celsius} C" } else { "{32 + celsius * 9 / 5} F" }
+}
 
-fn catalog_text(parts: [Model], cells: fn(Model) -> Text) -> Text {
-  var text = "part,family,bore,rating,load,color\n"
-  for i, part in parts {
-    family = if part.is_seal { "seal" } else { "bearing" }
-    text.add("P{i},{family},{cells(part)},{part.color?.name else ""}\n")
+fn cell_text(cell: Cell, check: Check, side: Side) -> Text {
+  if check.must == :be_the_same_word and cell.word() is some(word) {
+    return if side == :ours { "w{word}" } else { "Word {word}" }
+  }
+
+  measure = check.measure
+  match cell {
+    :blank => ""
+    :placeholder => "unknown"
+    :garbled => "high"
+    :amount(step) => measure.amount(step, side)
+    :limits(low, width) if side == :ours =>
+      "{measure.amount(low, side)}..{measure.amount(low + width, side)}"
+    :limits(low, width) => "0 +{measure.amount(low + width, side)}/+{measure.amount(low, side)}"
+    :rated(ratings) => List
+      .filled_by(ratings.steps.size, i => {
+        "{measure.amount(ratings.steps[i], side)} @ {temperature_text(ratings.temperature(i), side)}"
+      })
+      .join("; ")
+  }
+}
+
+fn catalog_text(rows: [Row], checks: [Check], side: Side) -> Text {
+  var text = "part,family,{List.filled_by(checks.size, i => "c{i}").join(",")}\n"
+  for n, row in rows {
+    cells = List.filled_by(checks.size, i => cell_text(row.cells[i], checks[i], side))
+    text.add("{if side == :ours { "O" } else { "T" }}{n},{row.family.name},{cells.join(",")}\n")
   }
 
   text
 }
 
-fn real_rows(theirs: [Model], ours: [Model], max_blockers: Size) -> List<Text> {
-  rules = rulebook.parse(`{"seal": ` + family_rules + `, "bearing": ` + family_rules + "}")
-  layouts = mapping.parse(`{"theirs": ` + layout + `, "ours": ` + layout + "}", rules)
-  their_catalog = catalog.parse(catalog_text(theirs, inch_cells), layouts.theirs)
-  our_catalog = catalog.parse(catalog_text(ours, metric_cells), layouts.ours)
-  expect their_catalog.warnings == [] and our_catalog.warnings == []
+// JSON is written here with single quotes and angle brackets, which need no escapes.
+fn json_of(text: Str) -> Text { text.replace("'", "\"").replace("<", "\{").replace(">", "}") }
+
+fn rules_text(checks: [Check], family: Family) -> Text {
+  entries = family.rule_order(checks).map(i => {
+    check = checks[i]
+    demand = if check.must == :be_the_same_word {
+      "'equal'"
+    } else {
+      "'{check.must.name}', 'unit': '{check.measure.rule_unit}'"
+    }
+
+    at = check.at().map(service => ", 'at': '{service.text}'") else ""
+    "<'attribute': 'a{i}', 'required': {not check.is_optional}, 'must': {demand}{at}>"
+  })
+
+  "'{family.name}': [{entries.join(", ")}]"
+}
+
+fn settings_text(check: Check, side: Side) -> Text {
+  if check.must == :be_the_same_word {
+    return "'synonyms': <'Word 0': 'w0', 'Word 1': 'w1', 'Word 2': 'w2'>"
+  }
+
+  unit = check.measure.unit(side)
+  "'unit': '{unit}'" + match check.setting(side) {
+    :plain => ""
+    :general_tolerance => ", 'general_tolerance': '+{check.measure.amount(1, side)}/-0 {unit}'"
+    :derating => ", 'derating': '1 @ 32 F to 5 C; 0.5 @ {temperature_text(15, side)}'"
+  }
+}
+
+fn layout_text(checks: [Check], side: Side) -> Text {
+  entries =
+    List.filled_by(checks.size, i => "'a{i}': <'column': 'c{i}', {settings_text(checks[i], side)}>")
+  "'{side.name}': <'part': 'part', 'family': <'column': 'family'>, 'attributes': <{entries.join(", ")}>>"
+}
+
+fn real_results(checks: [Check], their_rows: [Row], our_rows: [Row], limit: Size) -> Results {
+  rules = rulebook.parse(json_of("<{rules_text(checks, :seal)}, {rules_text(checks, :bearing)}>"))
+  layouts =
+    mapping.parse(json_of("<{layout_text(checks, :theirs)}, {layout_text(checks, :ours)}>"), rules)
+  theirs = catalog.parse(catalog_text(their_rows, checks, :theirs), layouts.theirs)
+  ours = catalog.parse(catalog_text(our_rows, checks, :ours), layouts.ours)
 
   var written = List<u8>()
-  _ = write(
-    rules,
-    their_catalog.parts,
-    our_catalog.parts,
-    max_blockers,
-    bytes => written.extend(bytes),
-  )
-  csv.rows(written.utf8_lossy(), ',')[1..].map(row => row[..6].join(","))
+  summary = write(rules, theirs.parts, ours.parts, limit, bytes => written.extend(bytes))
+  rows = csv.rows(written.utf8_lossy(), ',')[1..].map(row => {
+    explained = row[6].split_text(" | ").map(reason => reason.cut(':').0)
+    "{row[..6].join(",")},{Set.of(explained).keys().join(" ")}"
+  })
+
+  Results { rows, summary: summary.text(), warnings: (theirs.warnings.size, ours.warnings.size) }
 }
 
 type Limit = Int where 0 <= it <= 4
 
-test "the report matches the model" (theirs: List<Model>, extra: List<Model>, limit: Limit) {
+test "the report matches the model" (
+  checks: Checks,
+  theirs: List<Row>,
+  extra: List<Row>,
+  limit: Limit,
+) {
   // Copies of their parts make sure that there are equivalents.
   ours = extra + theirs.first_items(3)
-  expect real_rows(theirs, ours, limit) == model_rows(theirs, ours, limit)
+  expect real_results(checks, theirs, ours, limit) == model_results(checks, theirs, ours, limit)
+}
+
+fn sample_cells() -> List<Cell> {
+  var cells: List<Cell> = [:blank, :placeholder, :garbled, :amount(0), :amount(1), :amount(2)]
+  cells.extend([:limits(0, 1), :limits(0, 2), :limits(1, 0), :limits(1, 1), :limits(1, 2)])
+  shapes: List<Steps> = [[1], [1, 1], [2, 1], [0, 2], [2, 0, 2], [1, 1, 1]]
+  for steps in shapes {
+    for (starts_warm, is_spread) in [(false, false), (false, true), (true, false)] {
+      cells.push(:rated(Ratings { starts_warm, is_spread, steps }))
+    }
+  }
+
+  cells
+}
+
+// Drawn parts seldom come close to a rule's edge, so this pairs each sample cell with each other.
+test "each kind of rule judges each kind of cell as the model does" {
+  check = Check {
+    must: each(Must.all),
+    is_optional: each(false, true),
+    service: each(none, Service.one_degree, Service.span),
+    theirs: each(Setting.all),
+    ours: each(Setting.all),
+  }
+
+  is_repeat = check.at() != check.service
+    or check.setting(:theirs) != check.theirs
+    or check.setting(:ours) != check.ours
+  if is_repeat { return }
+
+  checks = [Check { must: :be_the_same_word }, check]
+  rows =
+    sample_cells().map(cell => Row { family: :seal, cells: [:amount(0), cell, :blank, :blank] })
+  expect real_results(checks, rows, rows, 1) == model_results(checks, rows, rows, 1)
 }
