@@ -59,3 +59,11 @@ test "a damaged catalog is refused" {
 test "a spreadsheet's spare columns are ignored" {
   expect read_seals("S1;seal;NBR;25;h11;;\n", "No;Type;Compound;d;fit;;").parts.size == 1
 }
+
+test "each separator gives the same parts" {
+  separator = each(",", "\t", "|")
+  header = "No;Type;Compound;d;fit"
+  rows = `S1;seal;NBR;"25,5";h11`
+  expect read_seals(rows.replace(";", separator), header.replace(";", separator))
+    == read_seals(rows, header)
+}

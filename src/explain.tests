@@ -23,6 +23,11 @@ test "both values are shown, to as many places as it takes" {
   expect why(:meet_or_exceed, single("5"), single("6")) == "a: ours (5 bar) is below theirs (6 bar)"
 }
 
+test "a plain number is shown with no unit" {
+  hardness = Rule { attribute: "a", demand: :equal, unit: :number }
+  expect explain(hardness, single("70"), single("80"), :ours) == "a: ours is 70 and theirs is 80"
+}
+
 test "a rating's temperature is named" {
   falling = rated([(20, 10), (100, 2)])
   level = rated([(20, 5), (80, 5)])

@@ -1,4 +1,5 @@
 // These tests run the real main on a simulated machine.
+import csv
 import server/scenarios { CommandResult, check_all_or_nothing, read_file, run_command, write_file }
 
 const rules = `
@@ -49,6 +50,23 @@ test "each relation gets its row, closest first" with scenarios {
       stderr: "crossref: their parts, by closest match: 1 equivalent, 0 ours_replaces_theirs, "
         + "0 theirs_replaces_ours, 0 near_miss, 1 no_match\n",
     }
+  })
+}
+
+test "the last digit decides, however far out it is" with scenarios {
+  zeros = "0".repeat(each(0, 12, 18, 40))
+  ours = "same,25.4..25.4254{zeros}0,5,red\nloose,25.4..25.4254{zeros}1,5,red"
+  with_catalogs("T1,1 +0.001/-0,5 bar,red", ours, () => {
+    [_, same, loose] = run_command(inputs).stdout.lines() else panic("there are two pairs")
+    expect same == "T1,same,equivalent,,,,"
+    expect loose.starts_with("T1,loose,theirs_replaces_ours,shaft,,,")
+  })
+}
+
+test "a part number with a comma or a quote stays in its own column" with scenarios {
+  with_catalogs(`"T,1",1 ±0.001,5 bar,red`, `"1"" seal",25.4 ±0.0254,5,red`, () => {
+    expect csv.rows(run_command(inputs).stdout, ',')[1]
+      == ["T,1", `1" seal`, "equivalent", "", "", "", ""]
   })
 }
 

@@ -48,6 +48,17 @@ test "a mapping that doesn't suit the rules is refused" {
     == "ours: shaft: only a rating with no tolerance can be derated"
 }
 
+test "a setting that would be ignored is refused" {
+  setting = each(`"general_tolerance": "±1 mm"`, `"derating": "1 @ 20 C"`)
+  expect refusal(`"Compound"`, `"Compound", ` + setting)
+    == "ours: material: it's mapped as a number, but has no rule with a unit"
+
+  both = good_catalog.replace(`"in"`, `"in", "general_tolerance": "±1 mm", "derating": "1 @ 20 C"`)
+  expect parse_with_ours(both, seal_rules.replace("fit_within", "not_exceed")) fails Invalid {
+    message: "ours: shaft: only a rating with no tolerance can be derated",
+  }
+}
+
 test "a mapping that's unclear is refused" {
   expect refusal(`"column": "ID"`, each(`"column": "ID", "patterns": ["1"]`, `"patterns": []`))
     == `ours: shaft: it needs either "column" or "patterns"`

@@ -10,6 +10,7 @@ test "decimal commas" {
 test "thousands come in threes" {
   american = Marks { thousands: "," }
   expect american.to_plain("3,150.5 lbf") == "3150.5 lbf"
+  expect american.to_plain("12,000 to 120,000") == "12000 to 120000"
   expect american.to_plain(each("3,15", "0,500", "1,5000", "1.5,000")) fails Unreadable { .. }
   expect Marks { thousands: " " }.to_plain("28\u{a0}000 to 1 1/4") == "28000 to 1 1/4"
 }

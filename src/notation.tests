@@ -26,6 +26,7 @@ test "two deviations, in either order" {
   expect meaning(each("25 0/-0.01", "25 +0 -0.01", "25 -0.01/0")) == "24.99 to 25"
   expect meaning("25 +0.3/+0.15") == "25.15 to 25.3"
   expect meaning("200 +5/-10%") == "180 to 210"
+  expect meaning("-200 +5/-10%") == "-220 to -190"
 }
 
 test "an ISO class" {
@@ -39,6 +40,7 @@ test "two limits" {
   text = each("24.9..25.1", "24.9...25.1", "24.9 to 25.1", "24.9-25.1", "24.9 ~ 25.1", "25.1/24.9")
   expect meaning(text) == "24.9 to 25.1"
   expect meaning("1/4-1/2", :inch) == "6.35 to 12.7"
+  expect meaning("0-1/4", :inch) == "0 to 6.35"
   expect meaning("1 to 2 in") == "25.4 to 50.8"
 }
 
@@ -55,9 +57,21 @@ test "what could mean two things is refused" {
     ..,
   }
 
-  expect meaning(each("-40 -10", "100 ±5%"), :celsius, :celsius) fails Unreadable { .. }
+  expect meaning(
+    each("-40 -10", "100 ±5%", "-40/120", "80/+120"),
+    :celsius,
+    :celsius,
+  ) fails Unreadable { .. }
   expect meaning("14.8/7.8", :kilonewton, :newton) fails Unreadable { .. }
   expect meaning("25", none) fails Unreadable { reason: "has no unit" }
+}
+
+test "only a proper fraction in halves, quarters and so on is part of an inch" {
+  expect meaning(each("1/3", "3/10", "0/2", "2/2", "5/4", "1 5/4"), :inch) fails Unreadable { .. }
+}
+
+test "a unit has to be a whole word" {
+  expect meaning(each("25 mm0/-1", "25 mH7", "1 into 2 in")) fails Unreadable { .. }
 }
 
 test "three dots are refused where the last may be a decimal point" {

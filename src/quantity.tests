@@ -28,6 +28,8 @@ test "a list of ratings that's unclear is refused" {
   text =
     each("1 @ 20", "1 @ 20 C; 2", "1 @ 80 C; 2 @ 20 C", "1 @ 20 C; 2 @ 68 F", "1..2 @ 20 C", "@")
   expect pressure().read(text) fails Unreadable { .. }
+  expect pressure()
+    .read(each("1 @ 20..80 C; 2 @ 50..90 C", "1 @ 20..80 C; 2 @ 80 C")) fails Unreadable { .. }
   expect width("±1%").read("1 @ 20 C") fails Unreadable { .. }
 }
 

@@ -25,6 +25,7 @@ test "a family can't pass parts on no evidence" {
 }
 
 test "a rule that makes no sense is refused" {
+  expect refusal(`{"attribute": "", "must": "equal"}`) == "seal: : an attribute needs a name"
   expect refusal(`{"attribute": "d", "must": "fit_within"}`)
     == `seal: d: fit_within needs a unit, which may be "number"`
   expect refusal(`{"attribute": "d", "must": "cover", "unit": "furlong"}`)
