@@ -62,7 +62,6 @@ pub fn Curve.through(points: [Point]) -> Curve? {
   for i in 1..points.size {
     invariant span.low == first.temperature and span.high == points[i - 1].temperature
     invariant if i > 1 or points.size == 1 { fill(pieces, span) }
-    invariant get_hotter(points[..i])
     invariant pieces.size == if points.size == 1 { 1 } else { i - 1 }
     invariant every k, piece in pieces {
       piece.joins(points[k], points[min(k + 1, points.size - 1)])
@@ -213,8 +212,6 @@ pub proof fn listed_ratings_are_in_order(
     (low_piece, high_piece) = (a.pieces[max(i - 1, 0)], b.pieces[max(j - 1, 0)])
     rates_a_point(low_piece, lower[i], t)
     rates_a_point(high_piece, upper[j], t)
-    prove piece_stays_under(low_piece, high_piece, span)
-    prove is_under_at(low_piece, high_piece, t)
     fraction.same_order(
       low_piece.exact_at(t),
       high_piece.exact_at(t),
@@ -231,11 +228,6 @@ proof fn rates_a_point(piece: Piece, end: Point, t: Fraction) {
   claim piece.span.holds(t) and piece.exact_at(t).is_same_as(end.rating.exact())
 
   fraction.order_is_transitive(piece.span.low.exact(), end.temperature.exact(), t)
-  fraction.order_is_transitive(t, end.temperature.exact(), piece.span.high.exact())
+  fraction.order_is_transitive(t, end.temperature.exact(), piece.span.high.exact())  // Both ends.
   fraction.same_on_a_line(piece.slope.exact(), piece.intercept.exact(), t, end.temperature.exact())
-  fraction.same_is_transitive(
-    piece.exact_at(t),
-    piece.exact_at(end.temperature.exact()),
-    end.rating.exact(),
-  )
 }

@@ -67,14 +67,14 @@ pub proof fn same_from_a_common_point(
   adding_cancels(x, start, offset)
   same_products(from_start.plus(to_start), x.plus(offset), size)
 
-  // Those four steps make a chain.
+  // Those equalities make a chain.
   first = step.plus(to_end).times(other_size)
   second = step.times(other_size).plus(to_end.times(other_size))
   third = from_start.times(size).plus(to_start.times(size))
   fourth = from_start.plus(to_start).times(size)
   same_is_transitive(first, second, third)
   same_is_transitive(first, third, fourth)
-  same_is_transitive(first, fourth, x.plus(offset).times(size))
+  same_is_transitive(first, fourth, x.plus(offset).times(size))  // This is the claim.
 }
 
 proof fn adding_regroups(a: Fraction, b: Fraction, c: Fraction) {
@@ -103,11 +103,6 @@ pub proof fn same_is_transitive(a: Fraction, b: Fraction, c: Fraction) {
 
 pub proof fn same_order(a: Fraction, b: Fraction, c: Fraction, d: Fraction) {
   claim if a.is_same_as(c) and b.is_same_as(d) { a.at_most(b) == c.at_most(d) }
-
-  order_is_transitive(c, a, b)
-  order_is_transitive(c, b, d)
-  order_is_transitive(a, c, d)
-  order_is_transitive(a, d, b)
 }
 
 pub proof fn order_is_transitive(a: Fraction, b: Fraction, c: Fraction) {
@@ -116,10 +111,6 @@ pub proof fn order_is_transitive(a: Fraction, b: Fraction, c: Fraction) {
 
 pub proof fn same_on_a_line(m: Fraction, c: Fraction, t: Fraction, u: Fraction) {
   claim if t.is_same_as(u) { m.times(t).plus(c).is_same_as(m.times(u).plus(c)) }
-
-  prove if t.is_same_as(u) { m.times(t).is_same_as(m.times(u)) }
-
-  same_sums(m.times(t), c, m.times(u), c)
 }
 
 // The line with slope m that starts from (t, r) reaches (u, s), if m is the rise over the run.

@@ -76,6 +76,6 @@ pub spec fn level(reading: Fraction, unit: Unit) -> Fraction {
 pub proof fn levels_keep_order(a: Fraction, b: Fraction, unit: Unit) {
   claim level(a, unit).at_most(level(b, unit)) == a.at_most(b)
 
-  fraction.adding_keeps_order(a, b, offset_of(unit))
+  fraction.adding_keeps_order(a, b, offset_of(unit))  // A level is a sum, and then a product.
   fraction.multiplying_keeps_order(a.plus(offset_of(unit)), b.plus(offset_of(unit)), size_of(unit))
 }

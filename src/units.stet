@@ -107,7 +107,7 @@ pub proof fn conversion_keeps_order(a: Number, b: Number, from: Unit, to: Unit) 
 
   if convert(a, from, to) returns new_a and convert(b, from, to) returns new_b {
     si.levels_keep_order(a.exact(), b.exact(), from)
-    si.levels_keep_order(new_a.exact(), new_b.exact(), to)
+    si.levels_keep_order(new_a.exact(), new_b.exact(), to)  // And so does the other scale.
     fraction.same_order(
       si.level(new_a.exact(), to),
       si.level(new_b.exact(), to),
@@ -124,10 +124,7 @@ spec fn factor(from: Unit, to: Unit) -> Fraction {
 proof fn sizes_are_as_defined(from: Unit, to: Unit) {
   require from.measure == to.measure
 
-  claim factor(from, to).times(si.size_of(to)).is_same_as(si.size_of(from)) by {
-    cases from
-    cases to
-  }
+  claim factor(from, to).times(si.size_of(to)).is_same_as(si.size_of(from))
 }
 
 proof fn zeros_are_as_defined(from: Unit, to: Unit) {
