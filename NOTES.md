@@ -25,15 +25,16 @@ Each has an answer for now, which is the cautious one where there was a choice.
 
 ## Other rules
 - A blank cell is a missing value, and so is a placeholder such as `N/A`, `unknown`, `#REF!` or any
-  dash, unless a synonym gives it a meaning. What a synonym gives is never a placeholder, unless it's
-  blank. A general tolerance applies in both cases.
+  dash, unless a synonym gives it a meaning. A general tolerance applies in both cases.
+- What a synonym gives is a value, even if it's `N/A`. Only a blank synonym means a missing one.
 - Words, synonyms, column names and unit symbols are case-sensitive. Space around a cell is ignored.
 - A notation that could mean two things is unreadable: a lone deviation (`25 -0.1`), a fraction of
   anything but inches, a percentage of a temperature, an undeclared comma, a date (`2027-01-02`),
   a bare size whose tolerance is in another unit than its column, or a pair that has an unusual unit
   on its first number alone (`-40 C to 212` in a column of °F, or `25 +5%/-0.1`).
-- A unit after a pair is for both numbers, as in `-40 to 100 C`. That holds too where a pattern has
-  joined them from two cells.
+- A unit after a pair is for both numbers, as in `-40 to 100 C`, and a bare tolerance is in its
+  size's unit. But a bare cell is unreadable if a pattern would give it another cell's unit in place
+  of its column's, as with `25.4 mm` and `±.003` in columns of inches.
 - An optional rule still blocks if a value is unreadable, or if both are there and one lacks the
   range that the rule needs.
 - A rating that has a tolerance is compared at both of its limits. A rating by temperature can't

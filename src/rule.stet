@@ -106,7 +106,7 @@ pub fn Rule.judge(self, replacement: Value, original: Value) -> Verdict {
   }
 }
 
-fn are_equal(a: Value, b: Value) -> Bool {
+pub fn are_equal(a: Value, b: Value) -> Bool {
   if a is :word(x) and b is :word(y) { return x == y }
   a.is_amount() and b.is_amount() and a.low().is_same_as(b.low()) and a.high().is_same_as(b.high())
 }

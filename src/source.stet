@@ -4,6 +4,7 @@ import unicode
 import ./invalid { Invalid }
 import ./marks { Marks }
 import ./terms { Unreadable }
+import ./units { Unit }
 
 // A cell is known by its column's position in `Source.columns`.
 type Piece = literal(Text) | cell(Size)
@@ -44,9 +45,12 @@ fn parse_pattern(text: Str, edit columns: List<Text>) -> Pattern {
 }
 
 // Puts a row's cells together, or returns none if they say nothing. `cells` follows `columns`.
-pub fn Source.text(self, cells: [Text], number_marks: Marks) -> Text? {
+// If there's a `unit`, it's written after each cell that ends in a number.
+pub fn Source.text(self, cells: [Text], number_marks: Marks, unit: Unit? = none) -> Text? {
   var contents = List<Text?>()
-  for cell in cells { contents.push(@content(cell, number_marks)) }
+  for cell in cells {
+    contents.push(@content(cell, number_marks).map(content => with_unit(content, unit)))
+  }
 
   // A pattern has to use every cell that's filled in, so that no listed value is dropped.
   for pattern in @patterns {
@@ -67,6 +71,12 @@ fn Source.content(self, cell: Str, number_marks: Marks) -> Text? {
   }
 
   if is_placeholder(trimmed) { none } else { number_marks.to_plain(trimmed) }
+}
+
+pub fn ends_in_a_number(cell: Str) -> Bool { unicode.trim(cell).bytes.last() is some('0'..='9') }
+
+fn with_unit(take content: Text, unit: Unit?) -> Text {
+  if unit is some(known) and ends_in_a_number(content) { known.label(content) } else { content }
 }
 
 const placeholders: List<Text> = [
