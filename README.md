@@ -71,21 +71,30 @@ Units: um, mm, cm, m, thou, in, ft; N, daN, kN, kgf, lbf; Pa, kPa, bar, MPa, kgf
 rpm; m/s, m/min, ft/s, ft/min; g, kg, oz, lb; Nmm, Nm, lbf-in, lbf-ft; deg.
 
 ## What's proved, and what's tested
-These are proved for all values, once they've been read from the catalogs:
+The proofs begin once a cell has been read into numbers, and end before the report is written. They
+cover calls that return, so they don't rule out a crash. These are proved for all values:
 - A `fit_within` rule passes exactly when every size that the replacement may have is one that the
-  original may have. Numbers are compared without rounding.
+  original may have, and `cover` is the reverse. Numbers are compared without rounding.
 - A missing value never passes a rule, and blocks a required one. An unreadable value always blocks.
-- A rating passes only if it's no worse at every temperature that's compared, including those
-  between the listed ones.
+- Converting an amount or a tolerance to another unit gives exactly the same quantity, by the units'
+  legal definitions in [src/si.stet](src/si.stet).
+- A rating by temperature is the straight line from each listed point to the next, and exists from
+  the first to the last. It passes only if it's no worse at every temperature that's compared,
+  including those between the listed ones.
 - Parts are equivalent exactly when each can replace the other, and a one-way replacement has the
   right direction.
-- Among our parts of a family, the search finds every substitution and near miss, and nothing else.
-  The lists of blocking attributes are exact.
-- Converting two amounts from one unit to another keeps their order, and keeps equal ones equal.
+- Given our parts of a family, the search finds every substitution and near miss, once each, and
+  nothing else. The closest relations come first, and then the catalog's order decides.
+- A pair's lists of blocking attributes and of unchecked ones are exact.
 
-These are only tested: reading the files and the notations, the units' sizes, the ISO table, drawing
-a rating's lines through its listed points, sorting parts into families, and writing the report.
-One test compares whole reports, less their details, with a plain model.
+These are only tested:
+
+| What | How |
+|-|-|
+| Reading numbers, units and tolerances, and working out the limits | Drawn values are written in each notation, with each kind of dash, space and decimal mark, and have to read back exactly. Unclear notations are tested by examples. |
+| Telling that a cell is missing | Each placeholder is put in both catalogs, and has to block. Any other word counts as a value, so give a maker's own placeholders a blank synonym. |
+| The ISO 286 table | Each entry is compared with a second copy, and most with the standard's formula and its tenfold rule. Both copies were written from memory, and neither has been compared with the printed standard. |
+| Reading the rules, the mapping and the catalogs, derating, sorting parts into families, and writing the report | Whole reports are compared with a plain model, for drawn rules, settings and cells of every kind. Patterns, and the wording of `details`, are tested by examples. |
 
 Each family is checked for a required rule as the rules are read. As it runs, the program can open
 only the files that its options name, and can write only `--out`.
