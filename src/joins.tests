@@ -1,0 +1,42 @@
+// Reads one attribute whose cells are put together by a mapping's patterns, as the command does.
+import csv
+import json
+import ./catalog
+import ./mapping
+import ./rule { Value }
+import ./rulebook
+
+const word = `"must": "equal"`
+const size = `"must": "fit_within", "unit": "mm"`
+const pressure = `"must": "meet_or_exceed", "unit": "bar"`
+
+const columns: List<Text> = ["No", "a", "b", "c"]
+
+// The cells are in the columns a, b and c. `settings` are the mapping's others, in JSON.
+fn read_row(demand: Str, patterns: List<Text>, settings: Str, cells: [Text]) -> Value {
+  rules = rulebook.parse(`{"seal": [{"attribute": "x", ` + demand + "}]}")
+  comma = if settings.is_empty() { "" } else { ", " }
+  entry = "\{\"patterns\": {json.encode(patterns)}{comma}{settings}}"
+  layout = `{"part": "No", "attributes": {"x": ` + entry + "}}"
+  layouts = mapping.parse(`{"theirs": ` + layout + `, "ours": ` + layout + "}", rules)
+
+  var out = csv.Writer.for_programs(',')
+  out.write_row(columns[..cells.size + 1])
+  out.write_cell("S1")
+  for cell in cells { out.write_cell(cell) }
+  out.end_row()
+  parsed = catalog.parse(out.take_text(), layouts.ours)
+  value = parsed.parts[0].values[0]
+  expect parsed.warnings.size == if value is :unreadable { 1 } else { 0 }
+  value
+}
+
+test "a value that isn't known doesn't fall back on the pattern for a blank" {
+  unknown = each("TBD", "#REF!")
+  general = `"unit": "mm", "general_tolerance": "±0.1 mm"`
+  expect read_row(size, [`{a} {b}`, `{a}`], general, ["25", unknown]) == :unreadable
+
+  by_temperature: List<Text> = [`{a} @ 20 C; {b} @ 100 C`, `{a} @ 20 C`]
+  expect read_row(pressure, by_temperature, `"unit": "bar"`, ["10", unknown]) == :unreadable
+  expect read_row(word, [`{a}`, "NBR"], "", [unknown]) == :missing
+}
