@@ -40,3 +40,38 @@ test "a value that isn't known doesn't fall back on the pattern for a blank" {
   expect read_row(pressure, by_temperature, `"unit": "bar"`, ["10", unknown]) == :unreadable
   expect read_row(word, [`{a}`, "NBR"], "", [unknown]) == :missing
 }
+
+table Cell | spellings: Str {
+  filled   | "FKM"
+  blank    | "| |-|—|N/A|not applicable|Not specified|unspecified|NULL|NaN|."
+  unknown  | "?|*|TBA|tbc|TBD|unknown|Not available|on request|#N/A|#REF!|#DIV/0!|#NAME?"
+}
+
+// Each set of the three columns may have a pattern. The last one here is for all of them.
+test "a row has a value only if each of its cells is known, whatever the patterns are" (
+  has_pattern: [Bool; 7],
+  picks: [u8; 3],
+) {
+  cells = [each(Cell.all), each(Cell.all), each(Cell.all)]
+  var patterns = List<Text>(), texts = List<Text>(), filled = 0
+  for set in 0..8 {
+    names = [0, 1, 2].filter(i => (set >> i) & 1 == 1).map(i => "\{{columns[i + 1]}}")
+    if set == 7 or has_pattern[set] { patterns.push("grade {names.join("")}") }
+  }
+
+  for i, cell in cells {
+    spellings = cell.spellings.split('|').list()
+    texts.push(spellings[Int(picks[i]) % spellings.size])
+    if cell == :filled { filled += 1 << i }
+  }
+
+  expected: Value = if not cells.has(:unknown) and (filled == 7 or has_pattern[filled]) {
+    :word("grade {"FKM".repeat(cells.count(cell => cell == :filled))}")
+  } else if filled == 0 {
+    :missing
+  } else {
+    :unreadable
+  }
+
+  expect read_row(word, patterns, "", texts) == expected
+}
