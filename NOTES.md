@@ -24,9 +24,12 @@ Each has an answer for now, which is the cautious one where there was a choice.
 6. Every substitution and near miss is listed, with exactly the attributes that block it.
 
 ## Other rules
-- A blank cell is a missing value, and so is a placeholder such as `N/A`, `unknown`, `#REF!` or any
-  dash, unless a synonym gives it a meaning. A general tolerance applies in both cases.
-- What a synonym gives is a value, even if it's `N/A`. Only a blank synonym means a missing one.
+- A blank cell is a missing value, and so is a placeholder, unless a synonym gives it a meaning.
+- `N/A`, `NULL`, `not specified` or any dash is like a blank: beside other cells, the row takes the
+  pattern without it, and a general tolerance applies.
+- `TBD`, `unknown`, `on request`, `?`, `*` or a spreadsheet's error says that the value isn't known.
+  No default stands for it, and beside a cell that's filled in it makes the attribute unreadable.
+- What a synonym gives is a value, even if it's `N/A`. A blank synonym makes the cell a blank.
 - Words, synonyms, column names and unit symbols are case-sensitive. Space around a cell is ignored.
 - A notation that could mean two things is unreadable: a lone deviation (`25 -0.1`), a fraction of
   anything but inches, a percentage of a temperature, an undeclared comma, a date (`2027-01-02`),

@@ -53,7 +53,7 @@ column, the `family` (unless the rules have only one) and the `attributes`. A ca
 | `column` | The column that holds it |
 | `patterns` | Or, ways to join several columns, as in `["{ID} ±{Tol}", "{ID}"]`. A row uses the first that names exactly the cells that it fills. |
 | `unit` | The unit of numbers that have none |
-| `synonyms` | Replacements for whole cells, as in `{"Buna-N": "NBR", "ask us": ""}` |
+| `synonyms` | Replacements for whole cells, as in `{"Buna-N": "NBR", "k.A.": ""}` |
 | `general_tolerance` | The tolerance of numbers that have none, as in `"±0.1 mm"` |
 | `derating` | Factors that turn a plain rating into one by temperature, as in `"1 @ -30 to 150 C; 0.9 @ 200 C"` |
 

@@ -3,6 +3,7 @@
 import unicode
 import ./invalid { Invalid }
 import ./marks { Marks }
+import ./placeholder { Placeholder }
 import ./terms { Unreadable }
 import ./units { Unit }
 
@@ -44,33 +45,43 @@ fn parse_pattern(text: Str, edit columns: List<Text>) -> Pattern {
   }
 }
 
+type Content = filled(Text) | empty(Placeholder)
+
 // Puts a row's cells together, or returns none if they say nothing. `cells` follows `columns`.
 // If there's a `unit`, it's written after each cell that ends in a number.
 pub fn Source.text(self, cells: [Text], number_marks: Marks, unit: Unit? = none) -> Text? {
-  var contents = List<Text?>()
-  for cell in cells {
-    contents.push(@content(cell, number_marks).map(content => with_unit(content, unit)))
+  contents = cells.map(cell => @content(cell, number_marks))
+  has_a_value = contents.any(content => content is :filled(_))
+
+  // A pattern that left this cell out would put a default in its place, or skip a comparison.
+  if contents.has(:empty(:unknown)) {
+    if has_a_value {
+      fail Unreadable { reason: "has a cell whose value isn't known" }
+    }
+
+    return none
   }
 
   // A pattern has to use every cell that's filled in, so that no listed value is dropped.
   for pattern in @patterns {
     if uses_just_the_filled_cells(pattern, contents) {
-      text = fill(pattern, contents)
+      text = fill(pattern, contents, unit)
       return if text.is_blank() { none } else { text }
     }
   }
 
-  if contents.all(content => content is none) { return none }
+  if not has_a_value { return none }
   fail Unreadable { reason: "fits no pattern, given which of its cells are blank" }
 }
 
-fn Source.content(self, cell: Str, number_marks: Marks) -> Text? {
+fn Source.content(self, cell: Str, number_marks: Marks) -> Content {
   trimmed = unicode.trim(cell)
   if @synonyms.get(trimmed) is some(synonym) {
-    return if synonym.is_blank() { none } else { synonym }
+    return if synonym.is_blank() { :empty(:blank) } else { :filled(synonym) }
   }
 
-  if is_placeholder(trimmed) { none } else { number_marks.to_plain(trimmed) }
+  if Placeholder.parse(trimmed) is some(placeholder) { return :empty(placeholder) }
+  :filled(number_marks.to_plain(trimmed))
 }
 
 pub fn ends_in_a_number(cell: Str) -> Bool { unicode.trim(cell).bytes.last() is some('0'..='9') }
@@ -79,34 +90,23 @@ fn with_unit(take content: Text, unit: Unit?) -> Text {
   if unit is some(known) and ends_in_a_number(content) { known.label(content) } else { content }
 }
 
-const placeholders: List<Text> = [
-  "n/a", "n.a.", "n.a", "na", "nan", "null", "tba", "tbc", "tbd", "unknown", "unspecified",
-  "not applicable", "not available", "not specified", "on request", "#n/a", "#name?", "#ref!",
-  "#value!", "#div/0!", "#num!", "#null!", "#spill!", "#calc!",
-]
-
-// Two catalogs that both say "N/A" haven't agreed on anything.
-fn is_placeholder(cell: Str) -> Bool {
-  cell.char_list().all(c => is_dash(c) or c is '?' | '.' | '…' | '*')
-    or placeholders.any(word => cell.equals_no_case_ascii(word))
-}
-
-fn is_dash(c: Char) -> Bool { c is '-' | '\u{2010}'..='\u{2015}' | '\u{2212}' }
-
-fn uses_just_the_filled_cells(pattern: Pattern, contents: [Text?]) -> Bool {
+fn uses_just_the_filled_cells(pattern: Pattern, contents: [Content]) -> Bool {
   for position, content in contents {
-    if pattern.has(:cell(position)) != (content is not none) { return false }
+    if pattern.has(:cell(position)) != (content is :filled(_)) { return false }
   }
 
   true
 }
 
-fn fill(pattern: Pattern, contents: [Text?]) -> Text {
+fn fill(pattern: Pattern, contents: [Content], unit: Unit?) -> Text {
   var text = ""
   for piece in pattern {
     match piece {
       :literal(literal) => text.add(literal)
-      :cell(position) => text.add(contents[position] else panic("the pattern's cells are filled"))
+      :cell(position) => {
+        :filled(content) = contents[position] else panic("the pattern's cells are filled")
+        text.add(with_unit(content, unit))
+      }
     }
   }
 
