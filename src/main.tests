@@ -120,6 +120,16 @@ const ways_to_say_nothing: List<Text> = [
   "#NULL!",
   "#SPILL!",
   "#CALC!",
+  "\u{ff0d}",
+  "- -",
+  "n/a.",
+  "T.B.D.",
+  "not\u{a0}specified",
+  "#ERROR!",
+  "#BEZUG!",
+  "#NV",
+  "Err:502",
+  "#####",
 ]
 
 test "two catalogs that have the same placeholder don't agree on a required word" with scenarios {
