@@ -25,6 +25,7 @@ Each has an answer for now, which is the cautious one where there was a choice.
 
 ## Other rules
 - A blank cell is a missing value, and so is a placeholder, unless a synonym gives it a meaning.
+  A placeholder's case, spaces and punctuation don't matter, so `n/a.` and `N-A` are `N/A`.
 - `N/A`, `NULL`, `not specified` or any dash is like a blank: beside other cells, the row takes the
   pattern without it, and a general tolerance applies.
 - `TBD`, `unknown`, `on request`, `?`, `*` or a spreadsheet's error says that the value isn't known.
