@@ -75,3 +75,9 @@ test "a row has a value only if each of its cells is known, whatever the pattern
 
   expect read_row(word, patterns, "", texts) == expected
 }
+
+test "two cells don't run together into one number" {
+  general = `"unit": "in", "general_tolerance": "±0.01 in"`
+  expect read_row(size, [`{a} {b}`, `{a}`], general, ["1", "1/64"]) == :unreadable
+  expect read_row(size, [`{a}..{b}`], `"unit": "in"`, ["0", ".5"]) == :unreadable
+}
