@@ -1,5 +1,6 @@
 // Writes drawn values in each notation and in each maker's style, and expects to read exactly those
 // values back. What a cell means is worked out here in whole numbers.
+import ./helpers { has_limits }
 import ./marks { Marks }
 import ./notation { Units }
 import ./number { Number }
@@ -56,12 +57,6 @@ fn Style.read(self, cell: Str, numeric: Quantity) -> Value {
   }
 
   numeric.read(Source.of_column("a", Map()).text([cell], marks) else return :missing)
-}
-
-// Holds if the value has just these limits, which are in parts of `denominator`.
-fn has_limits(value: Value, a: Int, b: Int, denominator: Int) -> Bool {
-  value.low().is_same_as(Number(min(a, b), denominator))
-    and value.high().is_same_as(Number(max(a, b), denominator))
 }
 
 table Length | symbol: Str | nanometers: Int {

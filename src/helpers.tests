@@ -17,3 +17,9 @@ pub fn rated(points: [(Int, Int)]) -> Value {
   listed = points.map(((t, rating)) => Point { temperature: Number(t), rating: Number(rating) })
   :curve(Curve.through(listed) else panic("a test's temperatures rise"))
 }
+
+// Holds if the value has just these limits, which are in parts of `denominator`.
+pub fn has_limits(value: Value, a: Int, b: Int, denominator: Int) -> Bool {
+  value.low().is_same_as(Number(min(a, b), denominator))
+    and value.high().is_same_as(Number(max(a, b), denominator))
+}

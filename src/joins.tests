@@ -2,6 +2,7 @@
 import csv
 import json
 import ./catalog
+import ./helpers { has_limits }
 import ./mapping
 import ./rule { Value }
 import ./rulebook
@@ -80,4 +81,29 @@ test "two cells don't run together into one number" {
   general = `"unit": "in", "general_tolerance": "±0.01 in"`
   expect read_row(size, [`{a} {b}`, `{a}`], general, ["1", "1/64"]) == :unreadable
   expect read_row(size, [`{a}..{b}`], `"unit": "in"`, ["0", ".5"]) == :unreadable
+}
+
+// In 64ths of an inch.
+table Inches   | text: Str | amount: Int {
+  zero         | "0"       | 0
+  hair         | "1/64"    | 1
+  quarter      | "0.25"    | 16
+  half         | ".5"      | 32
+  one          | "1"       | 64
+  mixed        | "1 1/2"   | 96
+  with_places  | "1.75"    | 112
+  two          | "2"       | 128
+  labeled_four | "4 in"    | 256
+}
+
+test "two joined numbers are read as those two, or not at all" {
+  (a, b) = (each(Inches.all), each(Inches.all))
+  joint = each("", " ", "-", "\u{2013}", " - ", "/", ".", "..", "...", "~", " to ")
+  pattern = each(`{a}`, `{a} in`) + joint + `{b}`
+  value = read_row(size, [pattern], `"unit": "in"`, [a.text, b.text])
+  if value == :unreadable {
+    expect not (pattern == `{a} to {b}` and a.amount <= b.amount)
+  } else {
+    expect has_limits(value, a.amount * 254, b.amount * 254, 640)
+  }
 }
