@@ -2,6 +2,7 @@
 import csv
 import unicode
 import ./invalid { Invalid }
+import ./joined
 import ./mapping { Field, Layout }
 import ./marks { Marks }
 import ./pairing { Part }
@@ -87,7 +88,7 @@ fn read_value(field: Field, cells: [Text], number_marks: Marks) -> Value fails U
   numeric =
     field.quantity else return :word(field.source.text(cells, Marks {}) else return :missing)
 
-  value = numeric.read(field.source.text(cells, number_marks) else return :missing)
+  value = joined.read(numeric, field.source.segments(cells, number_marks) else return :missing)
 
   // A bare cell is in its column's unit, but once it's joined to a cell that has another, it's read
   // in that one. In columns of inches, "25.4 mm" and "±.003" may mean either.

@@ -18,7 +18,7 @@ pub type Tolerance = deviations(Term, Term) | class(iso286.Class)
 
 // `general` is the tolerance of a number that's written without one.
 pub fn read_amount(text: Str, in_units: Units, general: Tolerance? = none) -> Amount {
-  plain_text = text.replace("\u{2212}", "-").replace("\u{2013}", "-").replace("\u{a0}", " ")
+  plain_text = plain(text)
   if is_like_a_date(plain_text) { fail Unreadable { reason: "may be a date, or three sizes" } }
 
   measure = in_units.wanted.measure
@@ -37,6 +37,11 @@ pub fn read_amount(text: Str, in_units: Units, general: Tolerance? = none) -> Am
   }
 
   :range(read_other_limit(edit scanner, first, in_units))
+}
+
+// Replaces a typesetter's dashes and spaces with ASCII's.
+pub fn plain(text: Str) -> Text {
+  text.replace("\u{2212}", "-").replace("\u{2013}", "-").replace("\u{a0}", " ")
 }
 
 // Reads a temperature or a span of them, which has to have its unit, into °C.

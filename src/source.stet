@@ -35,7 +35,7 @@ fn parse_pattern(text: Str, edit columns: List<Text>) -> Pattern {
   var pattern = Pattern(), rest = text
   loop {
     (literal, after_brace) = rest.cut('{')
-    pattern.push(:literal(literal))
+    if not literal.is_empty() { pattern.push(:literal(literal)) }
     (column, some(after)) = (after_brace else return pattern).cut('}')
       else fail Invalid { message: "\"{text}\" has a brace that isn't closed" }
 
@@ -47,9 +47,23 @@ fn parse_pattern(text: Str, edit columns: List<Text>) -> Pattern {
 
 type Content = filled(Text) | empty(Placeholder)
 
+// What a cell says, or some of a pattern's own text.
+pub data Segment { text: Text, is_cell: Bool }
+
+pub fn join(segments: [Segment]) -> Text { segments.map(segment => segment.text).join("") }
+
 // Puts a row's cells together, or returns none if they say nothing. `cells` follows `columns`.
 // If there's a `unit`, it's written after each cell that ends in a number.
 pub fn Source.text(self, cells: [Text], number_marks: Marks, unit: Unit? = none) -> Text? {
+  join(try @segments(cells, number_marks, unit))
+}
+
+pub fn Source.segments(
+  self,
+  cells: [Text],
+  number_marks: Marks,
+  unit: Unit? = none,
+) -> List<Segment>? {
   contents = cells.map(cell => @content(cell, number_marks))
   has_a_value = contents.any(content => content is :filled(_))
 
@@ -65,8 +79,8 @@ pub fn Source.text(self, cells: [Text], number_marks: Marks, unit: Unit? = none)
   // A pattern has to use every cell that's filled in, so that no listed value is dropped.
   for pattern in @patterns {
     if uses_just_the_filled_cells(pattern, contents) {
-      text = fill(pattern, contents, unit)
-      return if text.is_blank() { none } else { text }
+      segments = fill(pattern, contents, unit)
+      return if segments.all(segment => segment.text.is_blank()) { none } else { segments }
     }
   }
 
@@ -98,17 +112,12 @@ fn uses_just_the_filled_cells(pattern: Pattern, contents: [Content]) -> Bool {
   true
 }
 
-fn fill(pattern: Pattern, contents: [Content], unit: Unit?) -> Text {
-  var text = ""
-  for piece in pattern {
-    match piece {
-      :literal(literal) => text.add(literal)
-      :cell(position) => {
-        :filled(content) = contents[position] else panic("the pattern's cells are filled")
-        text.add(with_unit(content, unit))
-      }
+fn fill(pattern: Pattern, contents: [Content], unit: Unit?) -> List<Segment> {
+  pattern.map(piece => match piece {
+    :literal(text) => Segment { text, is_cell: false }
+    :cell(position) => {
+      :filled(text) = contents[position] else panic("the pattern's cells are filled")
+      Segment { text: with_unit(text, unit), is_cell: true }
     }
-  }
-
-  text
+  })
 }

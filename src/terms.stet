@@ -23,6 +23,20 @@ pub fn eat(edit scanner: Scanner, measure: Measure) -> Term? {
   Term { amount, has_sign, form, suffix: eat_suffix(edit scanner, measure) }
 }
 
+// Returns each number in the text, without its sign.
+pub fn find_all(text: Str, measure: Measure) -> List<Term> {
+  var scanner = scan.new(text), found = List<Term>()
+  while scanner.peek() is some(next) {
+    if next.is_digit() or is_at_decimal_point(scanner) {
+      found.push(eat(edit scanner, measure) else continue)
+    } else if not (scanner.eat("...") or scanner.eat("..")) {
+      _ = scanner.next()
+    }
+  }
+
+  found
+}
+
 fn eat_size(edit scanner: Scanner) -> (Number, Form)? {
   if eat_fraction(edit scanner) is some(fraction) { return (fraction, :fraction) }
 
