@@ -107,3 +107,11 @@ test "two joined numbers are read as those two, or not at all" {
     expect has_limits(value, a.amount * 254, b.amount * 254, 640)
   }
 }
+
+test "a bare number doesn't take a cell's unit, wherever the two come from" {
+  coded = `"unit": "in", "synonyms": {"05": "25.4 mm"}`
+  expect read_row(size, [`{a} {b}`], coded, ["05", "±.003"]) == :unreadable
+  expect read_row(size, [`{a} ±.003`], `"unit": "in"`, ["25.4 mm"]) == :unreadable
+  expect read_row(size, [`{a} mm {b}/{c}`], `"unit": "mm"`, ["25", "+0.1", "-10 um"]) == :unreadable
+  expect read_row(pressure, [`{a} to {b}`], `"unit": "MPa"`, ["3", "100 kgf/cm2"]) == :unreadable
+}
