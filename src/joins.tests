@@ -115,3 +115,73 @@ test "a bare number doesn't take a cell's unit, wherever the two come from" {
   expect read_row(size, [`{a} mm {b}/{c}`], `"unit": "mm"`, ["25", "+0.1", "-10 um"]) == :unreadable
   expect read_row(pressure, [`{a} to {b}`], `"unit": "MPa"`, ["3", "100 kgf/cm2"]) == :unreadable
 }
+
+table Pressure | symbol: Str | kilopascals: Int {
+  bar          | "bar"       | 100
+  kilopascal   | "kPa"       | 1
+  per_mm2      | "N/mm2"     | 1000
+}
+
+// Where a number comes from, and the unit that's written with it there.
+type Origin = bare_cell | cell(Pressure) | synonym(Pressure) | pattern
+type Amount = Int where 1 <= it <= 999
+data Written { amount: Amount, origin: Origin }
+
+fn Written.unit(self) -> Pressure? {
+  if @origin is :cell(unit) | :synonym(unit) { unit } else { none }
+}
+
+// Reads numbers from a pattern that has `joints[i]` before each, and `signs[i]` in its cell.
+fn read_numbers(numbers: [Written], joints: [Str], signs: [Str], column: Pressure) -> Value {
+  var pattern = "", cells = List<Text>(), synonyms = Map<Text, Text>()
+  for i, number in numbers {
+    text = "{signs[i]}{number.amount}{number.unit().map(unit => " {unit.symbol}") else ""}"
+    pattern.add(joints[i])
+    if number.origin == :pattern {
+      pattern.add(text)
+      continue
+    }
+
+    synonyms["code {i}"] = text
+    cells.push(if number.origin is :synonym(_) { "code {i}" } else { text })
+    pattern.add("\{{columns[cells.size]}}")
+  }
+
+  settings = "\"unit\": \"{column.symbol}\", \"synonyms\": {json.encode(synonyms)}"
+  read_row(pressure, [pattern], settings, cells)
+}
+
+// Each number is in its own unit, or else the usual one. A row may only be refused if they differ.
+test "joined deviations keep their units" (
+  drawn: [Written; 3],
+  column: Pressure,
+  in_pattern: Pressure?,
+) {
+  var numbers = copy drawn
+  if in_pattern is not none { numbers[0].origin = :bare_cell }
+  usual = in_pattern else column
+  after_size = in_pattern.map(unit => " {unit.symbol} ") else " "
+  value = read_numbers(numbers, ["", after_size, "/"], ["", "+", "-"], column)
+
+  units = numbers.map(number => number.unit() else usual)
+  if value == :unreadable {
+    expect numbers.any(number => number.unit() is none) and units.any(unit => unit != usual)
+  } else {
+    nominal = numbers[0].amount * units[0].kilopascals
+    low = nominal - numbers[2].amount * units[2].kilopascals
+    expect has_limits(value, low, nominal + numbers[1].amount * units[1].kilopascals, 100)
+  }
+}
+
+test "joined limits keep their units" (numbers: [Written; 2], column: Pressure) {
+  value = read_numbers(numbers, ["", " to "], ["", ""], column)
+  units = numbers.map(number => number.unit() else column)
+  low = numbers[0].amount * units[0].kilopascals
+  high = numbers[1].amount * units[1].kilopascals
+  if value == :unreadable {
+    expect high < low
+      or (numbers.any(number => number.unit() is none) and units.any(unit => unit != column))
+  } else {
+    expect has_limits(value, low, high, 100)
+  }
+}
