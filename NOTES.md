@@ -37,8 +37,8 @@ Each has an answer for now, which is the cautious one where there was a choice.
   a bare size whose tolerance is in another unit than its column, or a pair that has an unusual unit
   on its first number alone (`-40 C to 212` in a column of °F, or `25 +5%/-0.1`).
 - A unit after a pair is for both numbers, as in `-40 to 100 C`, and a bare tolerance is in its
-  size's unit. But a bare cell is unreadable if a pattern would give it another cell's unit in place
-  of its column's, as with `25.4 mm` and `±.003` in columns of inches.
+  size's unit. But a bare number is unreadable if joining would give it another cell's unit in place
+  of its column's or its pattern's, as with `25.4 mm` and `±.003` in columns of inches.
 - One number can't be spread over two cells, so `1` and `1/64` are never joined into `1 1/64`.
 - An optional rule still blocks if a value is unreadable, or if both are there and one lacks the
   range that the rule needs.

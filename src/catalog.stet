@@ -6,7 +6,6 @@ import ./joined
 import ./mapping { Field, Layout }
 import ./marks { Marks }
 import ./pairing { Part }
-import ./quantity { Quantity }
 import ./rule { Value }
 import ./source { Source }
 import ./terms { Unreadable }
@@ -88,30 +87,5 @@ fn read_value(field: Field, cells: [Text], number_marks: Marks) -> Value fails U
   numeric =
     field.quantity else return :word(field.source.text(cells, Marks {}) else return :missing)
 
-  value = joined.read(numeric, field.source.segments(cells, number_marks) else return :missing)
-
-  // A bare cell is in its column's unit, but once it's joined to a cell that has another, it's read
-  // in that one. In columns of inches, "25.4 mm" and "±.003" may mean either.
-  may_share_a_unit =
-    cells.size > 1 and cells.any(cell => not (cell.is_blank() or source.ends_in_a_number(cell)))
-  if may_share_a_unit
-      and read_in_column_units(field.source, numeric, cells, number_marks) is some(other)
-      and value.is_amount()
-      and not rule.are_equal(value, other) {
-    fail Unreadable { reason: "has a cell with no unit, beside one in another than its column's" }
-  }
-
-  value
-}
-
-// Returns none if the cells make no sense that way, as when the pattern gives their units.
-fn read_in_column_units(
-  from: Source,
-  numeric: Quantity,
-  cells: [Text],
-  number_marks: Marks,
-) -> Value? {
-  numeric.read(try from.text(cells, number_marks, numeric.units.assumed)) catch Unreadable(_) {
-    none
-  }
+  joined.read(numeric, field.source.segments(cells, number_marks) else return :missing)
 }

@@ -3,20 +3,82 @@ import ./notation
 import ./quantity { Quantity }
 import ./rule { Value }
 import ./source { Segment }
-import ./terms { Unreadable }
+import ./terms { Term, Unreadable }
+import ./units { Measure, Unit }
 
 pub fn read(numeric: Quantity, written: [Segment]) -> Value {
   if written is [whole] { return numeric.read(whole.text) }
 
   segments = written.map(segment => Segment { ..segment, text: notation.plain(segment.text) })
   text = source.join(segments)
-  measure = numeric.units.wanted.measure
+  numbers = find_numbers(segments, text, numeric.units.wanted.measure)
+  value = numeric.read(text)
+  if value.is_amount() { refuse_borrowed_units(numeric, text, numbers, value) }
+  value
+}
+
+// A number of the joined text, which ends at `end`. Its cell may give a unit for all that it holds.
+data Placed { term: Term, end: Size, cell_has_unit: Bool }
+
+fn find_numbers(segments: [Segment], text: Str, measure: Measure) -> List<Placed> {
+  var apart = List<(Term, Bool)>()
+  for segment in segments {
+    found = terms.find_all(segment.text, measure)
+    cell_has_unit = segment.is_cell and found.any(((term, _)) => term.suffix is not none)
+    for (term, _) in found { apart.push((term, cell_has_unit)) }
+  }
 
   // A size of "1" and a tolerance of "1/64" aren't "1 1/64".
-  apart = segments.flat_map(segment => terms.find_all(segment.text, measure))
-  if apart.map(term => term.amount) != terms.find_all(text, measure).map(term => term.amount) {
+  together = terms.find_all(text, measure)
+  if apart.map(((term, _)) => term.amount) != together.map(((term, _)) => term.amount) {
     fail Unreadable { reason: "has numbers that run together when they're joined" }
   }
 
-  numeric.read(text)
+  List.filled_by(together.size, i => {
+    (term, end) = together[i]
+    Placed { term, end, cell_has_unit: apart[i].1 }
+  })
 }
+
+// A bare number is in its column's unit, but once it's joined to a cell that has another, it's read
+// in that one. In columns of inches, "25.4 mm" and "±.003" may mean either. So the value has to be
+// the same with each bare number's unit spelled out.
+fn refuse_borrowed_units(numeric: Quantity, text: Str, numbers: [Placed], value: Value) {
+  if not numbers.any(number => number.cell_has_unit) { return }
+
+  first_written = numbers.filter_map(number => number.term.unit()).first()
+  var unit = numeric.units.assumed else first_written else numeric.units.wanted
+  var bare = List<Placed>()
+  for number in numbers {
+    if number.cell_has_unit { continue }
+    if number.term.suffix is none {
+      bare.push(number)
+    } else {
+      // This unit is the pattern's, or has a column of its own, so it's for the other numbers too.
+      bare.clear()
+      unit = number.term.unit() else unit
+    }
+  }
+
+  spelled_out = numeric.read(with_unit(text, bare, unit)) catch Unreadable(_) { :unreadable }
+  if not rule.are_equal(value, spelled_out) {
+    fail Unreadable {
+      reason: "has a number with no unit, beside a cell in another than its column's",
+    }
+  }
+}
+
+// Writes the unit after each of the numbers, except for the grade of a class such as "H7".
+fn with_unit(text: Str, numbers: [Placed], unit: Unit) -> Text {
+  var labeled: Text = text
+  for number in reverse numbers {
+    before = text[..number.end].trim_end_chars(digits)
+    if before.bytes.last() is some(byte) and byte.is_letter() { continue }
+    gap = if text.get(number.end) is some(byte) and byte.is_letter() { " " } else { "" }
+    labeled.insert(number.end, " {unit.symbol()}{gap}")
+  }
+
+  labeled
+}
+
+const digits = ascii_set("0123456789")

@@ -185,3 +185,27 @@ test "joined limits keep their units" (numbers: [Written; 2], column: Pressure) 
     expect has_limits(value, low, high, 100)
   }
 }
+
+test "a unit or a class may come from the pattern, or from a column of its own" {
+  inches = `"unit": "in"`
+  for value in [
+    read_row(size, [`{a} {b} {c}`], inches, ["25", "mm", "0/-0.013"]),
+    read_row(size, [`{a} mm +{b}/-{c} um`], inches, ["25", "0", "13"]),
+    read_row(size, [`{a} {b}/{c} um`], inches, ["25 mm", "-13", "0"]),
+    read_row(size, [`{a} h{b}`], inches, ["25 mm", "6"]),
+    read_row(size, [`{a} {b}{c}`], inches, ["25 mm", "h", "6"]),
+    read_row(size, [`{a}{b}`], `"unit": "mm"`, ["25", each("h6", "+0/-0.013 mm")]),
+    read_row(size, [`{a}to{b}`], `"unit": "mm"`, ["24.987", "25 mm"]),
+    read_row(size, [`{a} {b}`], "", ["25 mm", "0/-0.013"]),
+  ] {
+    expect value is :range(_) and has_limits(value, 24_987, 25_000, 1000)
+  }
+}
+
+test "a bare deviation doesn't take another cell's unit in a column that has none" {
+  expect read_row(size, [`{a} {b}/{c}`], "", ["25 mm", "+0.1", "-10 um"]) == :unreadable
+
+  plain = `"must": "fit_within", "unit": "number"`
+  expect read_row(plain, [`{a} {b}/{c}`], "", ["70", "+5", "-10%"]) == :unreadable
+  expect has_limits(read_row(plain, [`{a} {b}`], "", ["70", "±10%"]), 63, 77, 1)
+}

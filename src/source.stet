@@ -5,7 +5,6 @@ import ./invalid { Invalid }
 import ./marks { Marks }
 import ./placeholder { Placeholder }
 import ./terms { Unreadable }
-import ./units { Unit }
 
 // A cell is known by its column's position in `Source.columns`.
 type Piece = literal(Text) | cell(Size)
@@ -52,18 +51,12 @@ pub data Segment { text: Text, is_cell: Bool }
 
 pub fn join(segments: [Segment]) -> Text { segments.map(segment => segment.text).join("") }
 
-// Puts a row's cells together, or returns none if they say nothing. `cells` follows `columns`.
-// If there's a `unit`, it's written after each cell that ends in a number.
-pub fn Source.text(self, cells: [Text], number_marks: Marks, unit: Unit? = none) -> Text? {
-  join(try @segments(cells, number_marks, unit))
+pub fn Source.text(self, cells: [Text], number_marks: Marks) -> Text? {
+  join(try @segments(cells, number_marks))
 }
 
-pub fn Source.segments(
-  self,
-  cells: [Text],
-  number_marks: Marks,
-  unit: Unit? = none,
-) -> List<Segment>? {
+// Fills in a pattern from a row, or returns none if its cells say nothing. They follow `columns`.
+pub fn Source.segments(self, cells: [Text], number_marks: Marks) -> List<Segment>? {
   contents = cells.map(cell => @content(cell, number_marks))
   has_a_value = contents.any(content => content is :filled(_))
 
@@ -79,7 +72,7 @@ pub fn Source.segments(
   // A pattern has to use every cell that's filled in, so that no listed value is dropped.
   for pattern in @patterns {
     if uses_just_the_filled_cells(pattern, contents) {
-      segments = fill(pattern, contents, unit)
+      segments = fill(pattern, contents)
       return if segments.all(segment => segment.text.is_blank()) { none } else { segments }
     }
   }
@@ -98,12 +91,6 @@ fn Source.content(self, cell: Str, number_marks: Marks) -> Content {
   :filled(number_marks.to_plain(trimmed))
 }
 
-pub fn ends_in_a_number(cell: Str) -> Bool { unicode.trim(cell).bytes.last() is some('0'..='9') }
-
-fn with_unit(take content: Text, unit: Unit?) -> Text {
-  if unit is some(known) and ends_in_a_number(content) { known.label(content) } else { content }
-}
-
 fn uses_just_the_filled_cells(pattern: Pattern, contents: [Content]) -> Bool {
   for position, content in contents {
     if pattern.has(:cell(position)) != (content is :filled(_)) { return false }
@@ -112,12 +99,12 @@ fn uses_just_the_filled_cells(pattern: Pattern, contents: [Content]) -> Bool {
   true
 }
 
-fn fill(pattern: Pattern, contents: [Content], unit: Unit?) -> List<Segment> {
+fn fill(pattern: Pattern, contents: [Content]) -> List<Segment> {
   pattern.map(piece => match piece {
     :literal(text) => Segment { text, is_cell: false }
     :cell(position) => {
       :filled(text) = contents[position] else panic("the pattern's cells are filled")
-      Segment { text: with_unit(text, unit), is_cell: true }
+      Segment { text, is_cell: true }
     }
   })
 }

@@ -23,13 +23,18 @@ pub fn eat(edit scanner: Scanner, measure: Measure) -> Term? {
   Term { amount, has_sign, form, suffix: eat_suffix(edit scanner, measure) }
 }
 
-// Returns each number in the text, without its sign.
-pub fn find_all(text: Str, measure: Measure) -> List<Term> {
-  var scanner = scan.new(text), found = List<Term>()
+// Returns each number in the text, without its sign, and the offset of its end.
+pub fn find_all(text: Str, measure: Measure) -> List<(Term, Size)> {
+  var scanner = scan.new(text), found = List<(Term, Size)>()
   while scanner.peek() is some(next) {
     if next.is_digit() or is_at_decimal_point(scanner) {
-      found.push(eat(edit scanner, measure) else continue)
-    } else if not (scanner.eat("...") or scanner.eat("..")) {
+      term = eat(edit scanner, measure) else continue
+      found.push((term, scanner.offset()))
+      continue
+    }
+
+    // There's no number in "N/mm2", and none begins at the last dot of "1..5".
+    if eat_suffix(edit scanner, measure) is none and not (scanner.eat("...") or scanner.eat("..")) {
       _ = scanner.next()
     }
   }

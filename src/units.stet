@@ -61,9 +61,11 @@ pub fn Unit.from_symbol(symbol: Str) -> Unit? {
   Unit.all.first_where(unit => unit.symbols.split(' ').has(symbol))
 }
 
+pub fn Unit.symbol(self) -> Text { @symbols.cut(' ').0 }
+
 // Puts the unit's symbol after a number's text.
 pub fn Unit.label(self, amount: Str) -> Text {
-  if self == :number { amount } else { "{amount} {@symbols.cut(' ').0}" }
+  if self == :number { amount } else { "{amount} {@symbol()}" }
 }
 
 // What the unit's scale reads where the base unit's reads 0.
