@@ -33,6 +33,11 @@ test "a list of ratings that's unclear is refused" {
   expect width("±1%").read("1 @ 20 C") fails Unreadable { .. }
 }
 
+test "a bare rating isn't put in its column's unit when the rest of its list has another" {
+  text = each("100 bar @ 20 C; 60 @ 120 C", "100 @ 20 C; 60 bar @ 120 C")
+  expect pressure().read(text) fails Unreadable { .. }
+}
+
 test "a derating table turns a plain rating into a curve, and leaves a curve alone" {
   factors =
     notation.read_points("1 @ 0 to 120 C; 0.9 @ 200 C", Units { assumed: none, wanted: :number })
