@@ -1,6 +1,7 @@
 // Writes drawn values in each notation and in each maker's style, and expects to read exactly those
 // values back. What a cell means is worked out here in whole numbers.
 import ./helpers { has_limits }
+import ./joined
 import ./marks { Marks }
 import ./notation { Units }
 import ./number { Number }
@@ -50,13 +51,15 @@ fn Style.signed(self, thousandths: Int) -> Text {
   if thousandths < 0 { @number(thousandths) } else { "+{@number(thousandths)}" }
 }
 
-fn Style.read(self, cell: Str, numeric: Quantity) -> Value {
-  marks = Marks {
+fn Style.marks(self) -> Marks {
+  Marks {
     decimal: @country.point,
     thousands: if @country.thousands.is_empty() { none } else { @country.thousands },
   }
+}
 
-  numeric.read(Source.of_column("a", Map()).text([cell], marks) else return :missing)
+fn Style.read(self, cell: Str, numeric: Quantity) -> Value {
+  numeric.read(Source.of_column("a", Map()).text([cell], @marks()) else return :missing)
 }
 
 table Length | symbol: Str | nanometers: Int {
@@ -241,14 +244,16 @@ test "temperatures, on both sides of zero" (style: Style, ends: [Reading; 2], sc
   expect has_limits(value, scale.level(cold), scale.level(hot), 9000)
 }
 
+type Label = bare | bar | mpa
+
 // A rating may hold over a `plateau` of degrees, and the next is listed `rise` degrees after it.
-data Entry { rating: Amount, rise: Amount, plateau: Amount?, is_in_mpa: Bool }
+data Entry { rating: Amount, rise: Amount, plateau: Amount?, label: Label }
 type Entries = List<Entry> where 1 <= it.size <= 4
 
 test "ratings by temperature" (style: Style, start: Reading, scale: Scale, entries: Entries) {
   var texts = List<Text>(), points = List<(Int, Int)>(), reading: Int = start
   for entry in entries {
-    millibars = if entry.is_in_mpa { entry.rating * 10 } else { entry.rating }
+    millibars = if entry.label == :mpa { entry.rating * 10 } else { entry.rating }
     var temperatures = style.number(reading)
     points.push((scale.level(reading), millibars))
     if entry.plateau is some(plateau) {
@@ -258,13 +263,34 @@ test "ratings by temperature" (style: Style, start: Reading, scale: Scale, entri
     }
 
     gap = style.gap.space
-    unit = if entry.is_in_mpa { "{gap}MPa" } else { "" }
+    unit = match entry.label {
+      :bare => ""
+      :bar => "{gap}bar"
+      :mpa => "{gap}MPa"
+    }
+
     texts.push("{style.number(entry.rating)}{unit}{gap}@{gap}{temperatures}{gap}{scale.symbol}")
     reading += entry.rise
   }
 
   column = Quantity { units: Units { assumed: :bar, wanted: :bar }, is_rating: true }
-  :curve(read_curve) = style.read(texts.join("; "), column) else panic("it has temperatures")
+
+  // Beside a rating in MPa, a bare one may be in either unit, unless it has a cell of its own.
+  var values = List<Value>()
+  if entries.any(entry => entry.label == :bare) and entries.any(entry => entry.label == :mpa) {
+    expect style.read(texts.join("; "), column) fails Unreadable { .. }
+  } else {
+    values.push(style.read(texts.join("; "), column))
+  }
+
+  pattern = List.filled_by(texts.size, i => "\{{i}}").join("; ")
+  segments = Source.of_patterns([pattern], Map()).segments(texts, style.marks())
+  values.push(joined.read(column, segments else panic("its cells are filled")))
+  for value in values { expect_curve(value, points) }
+}
+
+fn expect_curve(value: Value, points: [(Int, Int)]) {
+  :curve(read_curve) = value else panic("it has temperatures")
   expect read_curve.pieces.size == max(points.size - 1, 1)
   for i, piece in read_curve.pieces {
     for (end, (level, millibars)) in [

@@ -19,7 +19,7 @@ fn are_alike(a: Value, b: Value) -> Bool {
 }
 
 test "ratings are listed by temperature, in any units" {
-  expect are_alike(pressure().read("1 @ 68 F; 600 kPa @ 212 °F"), rated([(20, 10), (100, 6)]))
+  expect are_alike(pressure().read("1 MPa @ 68 F; 600 kPa @ 212 °F"), rated([(20, 10), (100, 6)]))
   expect are_alike(pressure().read("1@-20..80C;.6@120C"), rated([(-20, 10), (80, 10), (120, 6)]))
   expect are_alike(pressure().read("1"), single("10"))
 }
