@@ -39,6 +39,8 @@ Each has an answer for now, which is the cautious one where there was a choice.
 - A unit after a pair is for both numbers, as in `-40 to 100 C`, and a bare tolerance is in its
   size's unit. But a bare number is unreadable if joining would give it another cell's unit in place
   of its column's or its pattern's, as with `25.4 mm` and `±.003` in columns of inches.
+- In one cell, a bare rating beside one in an unusual unit is unreadable (`100 bar @ 20 C; 60 @ 120 C`
+  in a column of MPa). A bare rating in a cell of its own is in its column's unit.
 - One number can't be spread over two cells, so `1` and `1/64` are never joined into `1 1/64`.
 - An optional rule still blocks if a value is unreadable, or if both are there and one lacks the
   range that the rule needs.

@@ -12,6 +12,10 @@ pub fn read(numeric: Quantity, written: [Segment]) -> Value {
   segments = written.map(segment => Segment { ..segment, text: notation.plain(segment.text) })
   text = source.join(segments)
   numbers = find_numbers(segments, text, numeric.units.wanted.measure)
+  if text.contains("@") {
+    return numeric.read(with_units_on_ratings(numeric, text, numbers))
+  }
+
   value = numeric.read(text)
   if value.is_amount() { refuse_borrowed_units(numeric, text, numbers, value) }
   value
@@ -66,6 +70,16 @@ fn refuse_borrowed_units(numeric: Quantity, text: Str, numbers: [Placed], value:
       reason: "has a number with no unit, beside a cell in another than its column's",
     }
   }
+}
+
+// A rating that has a cell to itself is in its column's unit, whatever the others are in.
+fn with_units_on_ratings(numeric: Quantity, text: Str, numbers: [Placed]) -> Text {
+  bare = numbers.filter(
+    number => number.term.suffix is none
+      and not number.cell_has_unit
+      and text[number.end..].trim_start().starts_with("@")
+  )
+  with_unit(text, bare, numeric.units.assumed else return text)
 }
 
 // Writes the unit after each of the numbers, except for the grade of a class such as "H7".

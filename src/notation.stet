@@ -65,13 +65,17 @@ pub fn read_general_tolerance(text: Str, wanted: Unit) -> Tolerance {
 
 // Reads ratings at rising temperatures, such as "10 bar @ -20 to 80 C; 6 bar @ 120 C".
 pub fn read_points(text: Str, in_units: Units) -> List<Point> {
-  var points = List<Point>()
+  var points = List<Point>(), written_units = List<Unit?>()
   for entry in text.split(';') {
     (amount, some(temperatures)) = entry.cut('@')
       else fail Unreadable { reason: "has a rating with no temperature" }
 
     :single(rating) = read_amount(amount, in_units)
       else fail Unreadable { reason: "has a range where one rating belongs" }
+
+    for (term, _) in terms.find_all(plain(amount), in_units.wanted.measure) {
+      written_units.push(term.unit())
+    }
 
     span = read_temperatures(temperatures)
     if points.last() is some(last) and span.low.is_at_most(last.temperature) {
@@ -80,6 +84,12 @@ pub fn read_points(text: Str, in_units: Units) -> List<Point> {
 
     points.push(Point { temperature: span.low, rating })
     if span.low.is_below(span.high) { points.push(Point { temperature: span.high, rating }) }
+  }
+
+  // In a column of MPa, "100 bar @ 20 C; 60 @ 120 C" may end at 60 bar or at 60 MPa.
+  if written_units.has(none)
+      and written_units.any(unit => unit is not none and unit != in_units.assumed) {
+    fail Unreadable { reason: "needs a unit on each of its ratings" }
   }
 
   points
