@@ -67,3 +67,9 @@ test "a mapping that's unclear is refused" {
     == "ours: the thousands mark can't also be the decimal mark"
   expect refusal(`"unit"`, `"units"`).contains("units")
 }
+
+test "a general tolerance with an unusual unit on its first number alone is refused" {
+  tolerance = each("+20 um/-0.01", "+5%/-0.1")
+  expect refusal(`"in"`, "\"in\", \"general_tolerance\": \"{tolerance}\"")
+    == "ours: shaft: \"{tolerance}\" needs a unit on its last number"
+}
