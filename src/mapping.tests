@@ -73,3 +73,16 @@ test "a general tolerance with an unusual unit on its first number alone is refu
   expect refusal(`"in"`, "\"in\", \"general_tolerance\": \"{tolerance}\"")
     == "ours: shaft: \"{tolerance}\" needs a unit on its last number"
 }
+
+test "a general tolerance is accepted only if it means the same in a cell" {
+  suffixes = ["", " in", " mm", " um", "%"]
+  tolerance = "+{each("0", "2")}{each(suffixes)}/-{each("0", "1")}{each(suffixes)}"
+  setting = "\"in\", \"general_tolerance\": \"{tolerance}\""
+  layouts = parse_with_ours(good_catalog.replace(`"in"`, setting)) catch Invalid(_) {
+    expect not tolerance.ends_with("m")  // A unit at the end leaves no doubt.
+    return
+  }
+
+  shaft = layouts.ours.fields["seal"][1].quantity else panic("it has a unit")
+  expect rule.are_equal(shaft.read("3"), shaft.read("3 in {tolerance}"))
+}
