@@ -198,7 +198,7 @@ test "each fraction of an inch" (whole: u8, minus: Minus) {
 
 test "a general tolerance is for a bare amount" (style: Style, size: Amount, units: [Length; 2]) {
   [unit, fine] = units
-  general = notation.read_general_tolerance("+3/-0.5 {fine.symbol}", :millimeter)
+  general = notation.read_general_tolerance("+3/-0.5 {fine.symbol}", column_in(unit).units)
   middle = size * unit.nanometers
   (low, high) = (middle - 500 * fine.nanometers, middle + 3000 * fine.nanometers)
   column = Quantity { ..column_in(unit), general_tolerance: general }

@@ -113,7 +113,7 @@ fn Entry.to_quantity(self, wanted: Unit, for_rule: Rule) -> Quantity {
   var numeric = Quantity { units: Units { assumed, wanted }, is_rating }
   if @general_tolerance is some(text) {
     numeric.general_tolerance =
-      invalid.reading(text, () => notation.read_general_tolerance(text, wanted))
+      invalid.reading(text, () => notation.read_general_tolerance(text, numeric.units))
   }
 
   if @derating is some(text) {

@@ -53,12 +53,12 @@ pub fn read_temperatures(text: Str) -> Interval {
 }
 
 // Reads a tolerance that will be applied to many cells. It needs its own unit, since theirs vary.
-pub fn read_general_tolerance(text: Str, wanted: Unit) -> Tolerance {
+pub fn read_general_tolerance(text: Str, in_units: Units) -> Tolerance {
+  wanted = in_units.wanted
   tolerance = parse_tolerance(text, wanted.measure)
     else fail Unreadable { reason: "isn't a tolerance of {wanted.measure.noun}" }
   :deviations(written_first, written_second) = tolerance else return tolerance
-  first = written_first.with_suffix_of(written_second)
-  second = written_second.with_suffix_of(written_first)
+  (first, second) = share_suffix(written_first, written_second, in_units.assumed)
   for term in [first, second] { _ = term.deviation(Number(0), none, wanted) }
   :deviations(first, second)
 }
@@ -128,18 +128,10 @@ fn is_deviation(term: Term) -> Bool { term.has_sign or term.amount.sign() == 0 }
 
 fn apply_tolerance(nominal: Term, tolerance: Tolerance, in_units: Units) -> Interval {
   match tolerance {
-    :deviations(first, second) => {
-      // A deviation of zero is the same in any unit.
-      if second.amount.sign() != 0 {
-        refuse_unclear_unit(first, second, nominal.unit() else in_units.assumed)
-      }
-
-      apply_deviations(
-        nominal,
-        first.with_suffix_of(second),
-        second.with_suffix_of(first),
-        in_units,
-      )
+    :deviations(written_first, written_second) => {
+      (first, second) =
+        share_suffix(written_first, written_second, nominal.unit() else in_units.assumed)
+      apply_deviations(nominal, first, second, in_units)
     }
     :class(class) => {
       limits = class.limits(nominal.level(in_units.assumed, :millimeter))
@@ -150,6 +142,13 @@ fn apply_tolerance(nominal: Term, tolerance: Tolerance, in_units: Units) -> Inte
       )
     }
   }
+}
+
+// Gives one deviation's unit to the other, if that has none.
+fn share_suffix(first: Term, second: Term, usual_unit: Unit?) -> (Term, Term) {
+  // A deviation of zero is the same in any unit.
+  if second.amount.sign() != 0 { refuse_unclear_unit(first, second, usual_unit) }
+  (first.with_suffix_of(second), second.with_suffix_of(first))
 }
 
 fn apply_deviations(nominal: Term, first: Term, second: Term, in_units: Units) -> Interval {

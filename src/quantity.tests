@@ -6,10 +6,11 @@ fn pressure() -> Quantity {
 }
 
 fn width(general: Str) -> Quantity {
+  units = Units { assumed: :millimeter, wanted: :millimeter }
   Quantity {
-    units: Units { assumed: :millimeter, wanted: :millimeter },
+    units,
     is_rating: false,
-    general_tolerance: notation.read_general_tolerance(general, :millimeter),
+    general_tolerance: notation.read_general_tolerance(general, units),
   }
 }
 
@@ -50,16 +51,16 @@ test "a derating table turns a plain rating into a curve, and leaves a curve alo
 test "a general tolerance applies where a cell has none, and keeps its own unit" {
   expect are_alike(width("±100 um").read("7"), range("6.9", "7.1"))
   expect are_alike(width("±0.1 mm").read("1 in"), range("25.3", "25.5"))
-  expect are_alike(width(each("+100/-200 um", "+100 um/-200")).read("7"), range("6.8", "7.1"))
+  expect are_alike(width(each("+100/-200 um", "+0.1 mm/-0.2")).read("7"), range("6.8", "7.1"))
   expect are_alike(width("h11").read("40"), range("39.84", "40"))
   expect are_alike(width("±0.1 mm").read("7 ±0.3"), range("6.7", "7.3"))
-  expect width(each("±0.1", "0.1 mm", "±1 N")) fails Unreadable { .. }
+  expect width(each("±0.1", "0.1 mm", "±1 N", "+100 um/-200")) fails Unreadable { .. }
 }
 
 test "a rating by temperature never loses its tolerance" {
   loose = Quantity {
     ..pressure(),
-    general_tolerance: notation.read_general_tolerance("±10%", :bar),
+    general_tolerance: notation.read_general_tolerance("±10%", pressure().units),
   }
 
   expect are_alike(loose.read("1"), range("9", "11"))
