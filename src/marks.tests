@@ -3,7 +3,7 @@ test "decimal commas" {
   expect german.to_plain("25,4 ±0,013") == "25.4 ±0.013"
   expect german.to_plain("1.234.567,891") == "1234567.891"
   expect german.to_plain("24,9..25,1") == "24.9..25.1"
-  expect german.to_plain(each("25.4", "0.013", "1234.567", ".500")) fails Unreadable { .. }
+  expect german.to_plain(each("25.4", "0.013", "1234.567", ".500", "1,,5")) fails Unreadable { .. }
   expect Marks { decimal: "," }.to_plain("1.500") fails Unreadable { .. }
 }
 

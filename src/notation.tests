@@ -90,6 +90,11 @@ test "a date, or a number with several points, isn't a size with two deviations"
   expect meaning(each("25 -1 -2", "25-1/-2", "25-1.0-2.0")) == "23 to 24"
 }
 
+test "what's unclear is still refused with another space, or with its unit" {
+  expect meaning("-40  -10", :celsius, :celsius) fails Unreadable { .. }
+  expect meaning(each("2027-01-02 mm", "25 - 47 - 12", "1  000 000")) fails Unreadable { .. }
+}
+
 test "a unit on the first of two numbers isn't taken to be the second's, against the usual one" {
   unclear = Unreadable { reason: "needs a unit on its last number" }
   expect meaning(each("25 +5%/-0.1", "25 mm +20 um/-0.01", "1 in to 30")) fails unclear
