@@ -14,3 +14,9 @@ test "thousands come in threes" {
   expect american.to_plain(each("3,15", "0,500", "1,5000", "1.5,000")) fails Unreadable { .. }
   expect Marks { thousands: " " }.to_plain("28\u{a0}000 to 1 1/4") == "28000 to 1 1/4"
 }
+
+test "decimal commas never make the dots of a range" (picks: List<u8>) {
+  text = picks.map(pick => ["1", "250", ",", " "][Int(pick) % 4]).join("")
+  plain = Marks { decimal: "," }.to_plain(text) catch Unreadable(_) { "" }
+  expect not plain.contains("..")
+}

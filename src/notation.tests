@@ -95,6 +95,24 @@ test "what's unclear is still refused with another space, or with its unit" {
   expect meaning(each("2027-01-02 mm", "25 - 47 - 12", "1  000 000")) fails Unreadable { .. }
 }
 
+fn meaning_if_any(text: Str) -> Text? {
+  meaning(text) catch Unreadable(_) { none }
+}
+
+test "wider spaces, a diameter sign or the column's unit never give a cell another meaning" {
+  numbers = ["1", "-40", "000", "10", "2.5"]
+  joints = ["-", " -", " - ", " ", "/", " +", ".."]
+  last = each("", "{each(joints)}{each(numbers)}")
+  text = "{each(numbers)}{each(joints)}{each(numbers)}{last}"
+  expected = meaning_if_any(text)
+  for gap in ["  ", "\t", "\u{a0} "] {
+    widened = meaning_if_any(text.replace(" ", gap))
+    expect widened is none or widened == expected
+  }
+
+  expect meaning_if_any("Ø{text}") == expected and meaning_if_any("{text} mm") == expected
+}
+
 test "a unit on the first of two numbers isn't taken to be the second's, against the usual one" {
   unclear = Unreadable { reason: "needs a unit on its last number" }
   expect meaning(each("25 +5%/-0.1", "25 mm +20 um/-0.01", "1 in to 30")) fails unclear
