@@ -20,7 +20,7 @@ pub fn Marks.to_plain(self, text: Str) -> Text {
       plain.add(@eat_whole_part(edit scanner))
     } else if scanner.rest.starts_with("..") {
       plain.add(scanner.eat_while("."))
-    } else if scanner.eat(@decimal) {
+    } else if scanner.rest.get(1) is some('0'..='9') and scanner.eat(@decimal) {
       plain.add(".{scanner.eat_while(digits)}")
     } else if next is '.' | ',' {
       fail Unreadable { reason: "doesn't use this catalog's decimal and thousands marks" }

@@ -19,12 +19,13 @@ pub type Tolerance = deviations(Term, Term) | class(iso286.Class)
 // `general` is the tolerance of a number that's written without one.
 pub fn read_amount(text: Str, in_units: Units, general: Tolerance? = none) -> Amount {
   plain_text = plain(text)
-  if is_like_a_date(plain_text) { fail Unreadable { reason: "may be a date, or three sizes" } }
-
   measure = in_units.wanted.measure
   var scanner = scan.new(plain_text.trim())
   _ = scanner.eat_token("Ø") or scanner.eat_token("⌀")
   first = terms.eat(edit scanner, measure) else fail Unreadable { reason: "isn't a number" }
+  if is_like_a_date(scanner, first, measure) {
+    fail Unreadable { reason: "may be a date, or three sizes" }
+  }
 
   if is_finished(scanner) {
     tolerance = general else return :single(first.level(in_units.assumed, in_units.wanted))
@@ -96,9 +97,25 @@ pub fn read_points(text: Str, in_units: Units) -> List<Point> {
 }
 
 // A spreadsheet turns "1/2" into "2027-01-02", which isn't 2027 with deviations of -1 and -2.
-fn is_like_a_date(text: Str) -> Bool {
-  parts = text.trim().split('-').list()
-  parts.size == 3 and parts.all(part => part.parse_digits(10) is not none)
+fn is_like_a_date(scanner: Scanner, first: Term, measure: Measure) -> Bool {
+  var ahead = copy scanner, parts: List<Term> = [first]
+  while not is_at_a_minus_sign(ahead) and ahead.eat_token("-") {
+    parts.push(terms.eat(edit ahead, measure) else return false)
+  }
+
+  parts.size == 3 and parts.all(part => part.form == :whole and not part.has_sign)
+}
+
+// A dash with space before it and none after belongs to the number that follows.
+fn is_at_a_minus_sign(scanner: Scanner) -> Bool {
+  after_dash = after_space(scanner.rest)?.strip_prefix("-") else return false
+  after_space(after_dash) is none
+}
+
+// Returns none if the text doesn't begin with space.
+fn after_space(text: Str) -> Str? {
+  after = text.trim_start()
+  if after.size < text.size { after } else { none }
 }
 
 fn is_finished(scanner: Scanner) -> Bool { scanner.rest.is_blank() }
@@ -115,7 +132,7 @@ fn parse_tolerance(text: Str, measure: Measure) -> Tolerance? {
   }
 
   // "1 000 000" is a million, and not 1 with two deviations of zero.
-  if text.starts_with(" 00") { return none }
+  if after_space(text) is some(after) and after.starts_with("00") { return none }
 
   first = try terms.eat(edit scanner, measure)
   _ = scanner.eat_token("/")
@@ -199,7 +216,7 @@ fn read_other_limit(edit scanner: Scanner, first: Term, in_units: Units) -> Inte
   unknown = Unreadable { reason: "isn't a known way to write {in_units.wanted.measure.noun}" }
 
   // "25 -0.1" is probably a lone deviation, and "-40 -10" may end at 10 or at -10.
-  if scanner.rest.starts_with(" -") and not scanner.rest.starts_with(" - ") { fail unknown }
+  if is_at_a_minus_sign(scanner) { fail unknown }
 
   // ".1...5" may end at 5 or at .5.
   omits_zeros = scanner.text.bytes.first_where(byte => byte.is_digit() or byte == '.') == '.'
