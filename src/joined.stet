@@ -1,5 +1,6 @@
 // Reads an amount that a pattern has put together. Joining mustn't change what any cell says.
 import ./notation
+import ./number { Number }
 import ./quantity { Quantity }
 import ./rule { Value }
 import ./source { Segment }
@@ -25,22 +26,26 @@ pub fn read(numeric: Quantity, written: [Segment]) -> Value {
 data Placed { term: Term, end: Size, cell_has_unit: Bool }
 
 fn find_numbers(segments: [Segment], text: Str, measure: Measure) -> List<Placed> {
-  var apart = List<(Term, Bool)>()
+  var amounts_apart = List<Number>(), cell_has_unit = List<Bool>()
   for segment in segments {
-    found = terms.find_all(segment.text, measure)
-    cell_has_unit = segment.is_cell and found.any(((term, _)) => term.suffix is not none)
-    for (term, _) in found { apart.push((term, cell_has_unit)) }
+    own = terms.find_all(segment.text, measure)
+    has_unit = segment.is_cell and own.any(found => found.term.suffix is not none)
+    for found in own {
+      amounts_apart.push(found.term.amount)
+      cell_has_unit.push(has_unit)
+    }
   }
 
   // A size of "1" and a tolerance of "1/64" aren't "1 1/64".
   together = terms.find_all(text, measure)
-  if apart.map(((term, _)) => term.amount) != together.map(((term, _)) => term.amount) {
+  if together.map(found => found.term.amount) != amounts_apart {
     fail Unreadable { reason: "has numbers that run together when they're joined" }
   }
 
-  List.filled_by(together.size, i => {
-    (term, end) = together[i]
-    Placed { term, end, cell_has_unit: apart[i].1 }
+  List.filled_by(together.size, i => Placed {
+    term: together[i].term,
+    end: together[i].end,
+    cell_has_unit: cell_has_unit[i],
   })
 }
 
@@ -82,6 +87,8 @@ fn with_units_on_ratings(numeric: Quantity, text: Str, numbers: [Placed]) -> Tex
   with_unit(text, bare, numeric.units.assumed else return text)
 }
 
+const digits = ascii_set("0123456789")
+
 // Writes the unit after each of the numbers, except for the grade of a class such as "H7".
 fn with_unit(text: Str, numbers: [Placed], unit: Unit) -> Text {
   var labeled: Text = text
@@ -94,5 +101,3 @@ fn with_unit(text: Str, numbers: [Placed], unit: Unit) -> Text {
 
   labeled
 }
-
-const digits = ascii_set("0123456789")

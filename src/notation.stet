@@ -74,8 +74,8 @@ pub fn read_points(text: Str, in_units: Units) -> List<Point> {
     :single(rating) = read_amount(amount, in_units)
       else fail Unreadable { reason: "has a range where one rating belongs" }
 
-    for (term, _) in terms.find_all(plain(amount), in_units.wanted.measure) {
-      written_units.push(term.unit())
+    for found in terms.find_all(plain(amount), in_units.wanted.measure) {
+      written_units.push(found.term.unit())
     }
 
     span = read_temperatures(temperatures)

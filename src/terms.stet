@@ -23,13 +23,15 @@ pub fn eat(edit scanner: Scanner, measure: Measure) -> Term? {
   Term { amount, has_sign, form, suffix: eat_suffix(edit scanner, measure) }
 }
 
-// Returns each number in the text, without its sign, and the offset of its end.
-pub fn find_all(text: Str, measure: Measure) -> List<(Term, Size)> {
-  var scanner = scan.new(text), found = List<(Term, Size)>()
+pub data Found { term: Term, end: Size }
+
+// Returns each number in the text, without its sign.
+pub fn find_all(text: Str, measure: Measure) -> List<Found> {
+  var scanner = scan.new(text), found = List<Found>()
   while scanner.peek() is some(next) {
     if next.is_digit() or is_at_decimal_point(scanner) {
       term = eat(edit scanner, measure) else continue
-      found.push((term, scanner.offset()))
+      found.push(Found { term, end: scanner.offset() })
       continue
     }
 
