@@ -9,16 +9,27 @@ Each has an answer for now, which is the cautious one where there was a choice.
    as exact, it would fit inside any range.
 3. **At which temperatures are ratings compared?** At all for which the original is rated, unless
    the rule names the temperatures of service. A rating follows a straight line between two listed
-   temperatures, and doesn't exist outside them.
+   temperatures, and doesn't exist outside them. One `@ 100 ±10 C` holds from 90 to 110 °C.
 4. **How near is a near miss?** Neither direction works, and one of them is blocked by a single
    attribute. An option allows more.
 5. **Should one unreadable cell stop the run?** It doesn't here. It blocks its part, is reported,
    and makes the exit code 1.
+6. **Does `N/A` beside other cells mean "not applicable"?** It does here, like a dash or a blank. So
+   the size takes the general tolerance, or the original is compared only at its other temperatures.
+   If a maker means "not available" by it, a part may be offered on a value that nobody gave.
+7. **Which other words mean "no data" in these catalogs?** One that isn't known here, such as `nil`,
+   `k.A.` or `none`, is a value, so two catalogs can agree on it. It needs a blank synonym.
+8. **Must a rating's whole tolerance beat the original's?** Here the limits are compared low with low
+   and high with high, so `10.5 ±1 bar` replaces `10 ±1 bar`, although the two overlap. The stricter
+   reading would keep two identical parts from being equivalent.
+9. **May parts be equivalent when an optional value is missing?** They may here, even if the original
+   has the value, and `unchecked` names it. Requiring the rule makes them a near miss.
 
 ## Rules that must always hold
 1. A replacement's whole tolerance range fits within the original's.
 2. No rounding ever decides a match: 1 in is 25.4 mm, and the last digit counts.
-3. A missing required value never counts as a pass, and nor does a value that can't be read.
+3. A missing required value never counts as a pass, and nor does a value that can't be read. No
+   default stands for a value that a catalog says isn't known.
 4. Parts are called equivalent only when each can replace the other.
 5. A replacement is never weaker than the original, at any temperature that's compared.
 6. Every substitution and near miss is listed, with exactly the attributes that block it.
@@ -39,8 +50,8 @@ Each has an answer for now, which is the cautious one where there was a choice.
 - A unit after a pair is for both numbers, as in `-40 to 100 C`, and a bare tolerance is in its
   size's unit. But a bare number is unreadable if joining would give it another cell's unit in place
   of its column's or its pattern's, as with `25.4 mm` and `±.003` in columns of inches.
-- In one cell, a bare rating beside one in an unusual unit is unreadable (`100 bar @ 20 C; 60 @ 120 C`
-  in a column of MPa). A bare rating in a cell of its own is in its column's unit.
+- In one cell, a bare rating beside one in an unusual unit is unreadable, as `100 bar @ 20 C; 60 @
+  120 C` is in a column of MPa. A bare rating in a cell of its own is in its column's unit.
 - One number can't be spread over two cells, so `1` and `1/64` are never joined into `1 1/64`.
 - An optional rule still blocks if a value is unreadable, or if both are there and one lacks the
   range that the rule needs.

@@ -12,7 +12,10 @@ instead, and `--max-blockers N` lets N attributes block a near miss, in place of
 
 The exit code is 0 if all was read, and 1 if the report was written but a cell was unreadable or a
 family had no rules, which standard error lists. It's 2 if an option or an input file can't be used,
-and 3 if the report couldn't be written. Two catalogs of 50,000 parts take about 30 s and 350 MB.
+and 3 if the report couldn't be written.
+
+Time grows with the square of the catalogs' size. Two of 50,000 parts take 30 to 60 s and up to
+350 MB, and sizes with 16 digits, as a spreadsheet's conversions leave them, take four times as long.
 
 ## The report
 | Column | What it holds |
@@ -82,7 +85,7 @@ cover calls that return, so they don't rule out a crash. These are proved for al
   the first to the last. It passes only if it's no worse at every temperature that's compared,
   including those between the listed ones.
 - Parts are equivalent exactly when each can replace the other, and a one-way replacement has the
-  right direction.
+  right direction. An optional rule that was skipped counts against neither part.
 - Given our parts of a family, the search finds every substitution and near miss, once each, and
   nothing else. The closest relations come first, and then the catalog's order decides.
 - A pair's lists of blocking attributes and of unchecked ones are exact.
@@ -92,9 +95,10 @@ These are only tested:
 | What | How |
 |-|-|
 | Reading numbers, units and tolerances, and working out the limits | Drawn values are written in each notation, with each kind of dash, space and decimal mark, and have to read back exactly. Unclear notations are tested by examples. |
-| Telling that a cell is missing | Each placeholder is put in both catalogs, and has to block. Any other word counts as a value, so give a maker's own placeholders a blank synonym. |
+| Telling that a cell is missing | Each placeholder is put in both catalogs, and has to block. Some are also typed with drawn case, spaces and punctuation. Any other word counts as a value, so give a maker's own placeholders a blank synonym. |
+| Joining cells by a pattern | With drawn patterns and units, each number has to keep its own value and unit, or the row be refused. No pattern may give a value to a row with a cell such as `TBD`. |
 | The ISO 286 table | Each entry is compared with a second copy, and most with the standard's formula and its tenfold rule. Both copies were written from memory, and neither has been compared with the printed standard. |
-| Reading the rules, the mapping and the catalogs, derating, sorting parts into families, and writing the report | Whole reports are compared with a plain model, for drawn rules, settings and cells of every kind. Patterns, and the wording of `details`, are tested by examples. |
+| Reading the rules, the mapping and the catalogs, derating, sorting parts into families, and writing the report | Whole reports are compared with a plain model, for drawn rules, settings and cells of every kind. The wording of `details` is tested by examples. |
 
 Each family is checked for a required rule as the rules are read. As it runs, the program can open
 only the files that its options name, and can write only `--out`.
