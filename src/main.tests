@@ -211,3 +211,128 @@ test "a damaged file never crashes the command" (position: u16, new_byte: u8?) w
     expect run_command(inputs).exit_code <= 2
   })
 }
+
+// One catalog, and the members of its mapping other than "part".
+data Maker { rows: Text, layout: Text }
+
+fn Maker.json(self) -> Text { `{"part": "no", ` + @layout + "}" }
+
+fn compare(theirs: Maker, ours: Maker, seal_rules: Str) -> CommandResult {
+  write_file("t.csv", theirs.rows)
+  write_file("o.csv", ours.rows)
+  write_file("r.json", `{"seal": [` + seal_rules + "]}")
+  write_file("m.json", `{"theirs": ` + theirs.json() + `, "ours": ` + ours.json() + "}")
+  run_command(inputs)
+}
+
+const bore_rule = `{"attribute": "bore", "must": "fit_within", "unit": "mm"}`
+
+fn bores(rows: Str) -> Maker {
+  Maker { rows: "no,d\n{rows}", layout: `"attributes": {"bore": {"column": "d", "unit": "mm"}}` }
+}
+
+fn bores_and_tolerances(rows: Str, synonyms: Str = `{}`) -> Maker {
+  layout = `
+    "attributes": {"bore": {
+      "patterns": ["{ID} {Tol}", "{ID}"], "unit": "mm", "general_tolerance": "±0.1 mm", "synonyms":
+    `
+  Maker { rows: "no,ID,Tol\n{rows}", layout: layout + synonyms + "}}" }
+}
+
+test "their N/A doesn't take the general tolerance, as a blank does" with scenarios {
+  theirs = bores_and_tolerances(
+    "T1,25,N/A\nT2,25,n.a.\nT3,25,NA\nT4,25,\nT5,25,-\nT6,25,NULL\nT7,25,not applicable\n"
+  )
+  scenarios.run(main, autostart: false, () => {
+    run = compare(theirs, bores("K1,25 ±0.1\n"), bore_rule)
+    expect run.stdout == header + """
+      T1,K1,near_miss,bore,bore,,bore: unreadable in theirs
+      T2,K1,near_miss,bore,bore,,bore: unreadable in theirs
+      T3,K1,near_miss,bore,bore,,bore: unreadable in theirs
+      T4,K1,equivalent,,,,
+      T5,K1,equivalent,,,,
+      T6,K1,equivalent,,,,
+      T7,K1,equivalent,,,,
+
+      """
+    expect run.exit_code == 1
+    expect run.stderr.starts_with(
+      "crossref: t.csv: line 2: T1: bore: \"25 | N/A\" has a cell whose value isn't known\n"
+    )
+  })
+}
+
+test "our N/A doesn't take the general tolerance" with scenarios {
+  scenarios.run(main, autostart: false, () => {
+    run = compare(bores("T1,25 ±0.2\n"), bores_and_tolerances("K1,25,n/a\nK2,25,\n"), bore_rule)
+    expect run.stdout == header + """
+      T1,K2,ours_replaces_theirs,,bore,,bore: theirs (24.8 to 25.2 mm) isn't within ours (24.9 to 25.1 mm)
+      T1,K1,near_miss,bore,bore,,bore: unreadable in ours
+
+      """
+    expect run.exit_code == 1 and run.stderr.contains("K1")
+  })
+}
+
+test "a seal with N/A for its hot rating isn't compared only when cold" with scenarios {
+  theirs = Maker {
+    rows: "no,Cold,Hot\nT1,10,N/A\nT2,10,-\n",
+    layout: `
+      "attributes": {"pressure": {
+        "patterns": ["{Cold} @ 20 C; {Hot} @ 100 C", "{Cold} @ 20 C"], "unit": "bar"}}
+      `,
+  }
+
+  ours = Maker {
+    rows: "no,p\nK1,10 @ 20 C\n",
+    layout: `"attributes": {"pressure": {"column": "p", "unit": "bar"}}`,
+  }
+
+  pressure_rule = `{"attribute": "pressure", "must": "meet_or_exceed", "unit": "bar"}`
+  scenarios.run(main, autostart: false, () => {
+    run = compare(theirs, ours, pressure_rule)
+    expect run.stdout == header + """
+      T1,K1,near_miss,pressure,pressure,,pressure: unreadable in theirs
+      T2,K1,equivalent,,,,
+
+      """
+    expect run.exit_code == 1 and run.stderr.contains("T1")
+  })
+}
+
+test "N/A by itself is a missing value, with no default and no warning" with scenarios {
+  theirs = Maker {
+    rows: "no,Compound,RPM\nT1,N/A,3000\nT2,,N/A\n",
+    layout: `
+      "attributes": {
+        "material": {"patterns": ["{Compound}", "NBR"]}, "speed": {"column": "RPM", "unit": "rpm"}}
+      `,
+  }
+
+  ours = Maker {
+    rows: "no,m,n\nK1,NBR,3000\n",
+    layout: `"attributes": {"material": {"column": "m"}, "speed": {"column": "n", "unit": "rpm"}}`,
+  }
+
+  seal_rules = `
+    {"attribute": "material", "must": "equal"},
+    {"attribute": "speed", "must": "meet_or_exceed", "unit": "rpm", "required": false}
+    `
+  scenarios.run(main, autostart: false, () => {
+    run = compare(theirs, ours, seal_rules)
+    expect run.stdout == header + """
+      T1,K1,near_miss,material,material,,material: missing from theirs
+      T2,K1,equivalent,,,speed,
+
+      """
+    expect run.exit_code == 0 and run.stderr.lines().size == 1
+  })
+}
+
+test "a blank synonym makes N/A a blank" with scenarios {
+  theirs = bores_and_tolerances("T1,25,N/A\n", `{"N/A": ""}`)
+  scenarios.run(main, autostart: false, () => {
+    run = compare(theirs, bores("K1,25 ±0.1\n"), bore_rule)
+    expect run.exit_code == 0 and run.stdout == header + "T1,K1,equivalent,,,,\n"
+  })
+}
