@@ -1,3 +1,4 @@
+import unicode
 import ./curve { Curve, Point }
 import ./interval { Interval }
 import ./number { Number }
@@ -22,4 +23,43 @@ pub fn rated(points: [(Int, Int)]) -> Value {
 pub fn has_limits(value: Value, a: Int, b: Int, denominator: Int) -> Bool {
   value.low().is_same_as(Number(min(a, b), denominator))
     and value.high().is_same_as(Number(max(a, b), denominator))
+}
+
+pub type Form = lower | upper | full_width
+
+pub table Gap    | mark: Str {
+  nothing        | ""
+  space          | " "
+  no_break_space | "\u{a0}"
+  zero_width     | "\u{200b}"
+  soft_hyphen    | "\u{ad}"
+  dot            | "."
+  slash          | " / "
+  dash           | "-"
+  underscore     | "_"
+}
+
+pub table Frame | before: Str | after: Str {
+  nothing       | ""          | ""
+  round         | "("         | ")"
+  square        | "["         | "]"
+  angled        | "<"         | ">"
+}
+
+// One way to type a word, such as "(N.A.)" for "na".
+pub data Typing { forms: [Form; 3], gaps: [Gap; 3], frame: Frame }
+
+pub fn Typing.of_letters(self, letters: Str) -> Text {
+  var text: Text = @frame.before
+  for i, byte in letters.bytes {
+    text.push_char(match @forms[i % 3] {
+      :lower => Char(byte)
+      :upper => unicode.upper_char(Char(byte))
+      :full_width => Char.of(u32(byte) + 0xfee0) else panic("ASCII has full-width forms")
+    })
+
+    text.add(@gaps[i % 3].mark)
+  }
+
+  text + @frame.after
 }

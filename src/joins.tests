@@ -44,8 +44,8 @@ test "a value that isn't known doesn't fall back on the pattern for a blank" {
 
 table Cell | spellings: Str {
   filled   | "FKM"
-  blank    | "| |-|—|N/A|not applicable|Not specified|unspecified|NULL|NaN|."
-  unknown  | "?|*|TBA|tbc|TBD|unknown|Not available|on request|#N/A|#REF!|#DIV/0!|#NAME?"
+  blank    | "| |-|—|not applicable|Not specified|unspecified|NULL|NaN|."
+  unknown  | "?|*|N/A|TBA|tbc|TBD|unknown|Not available|on request|#N/A|#REF!|#DIV/0!|#NAME?"
 }
 
 // Each set of the three columns may have a pattern. The last one here is for all of them.

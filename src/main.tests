@@ -1,6 +1,7 @@
 // These tests run the real main on a simulated machine.
 import csv
 import server/scenarios { CommandResult, check_all_or_nothing, read_file, run_command, write_file }
+import ./helpers { Typing }
 
 const rules = `
   {"seal": [
@@ -334,5 +335,80 @@ test "a blank synonym makes N/A a blank" with scenarios {
   scenarios.run(main, autostart: false, () => {
     run = compare(theirs, bores("K1,25 ±0.1\n"), bore_rule)
     expect run.exit_code == 0 and run.stdout == header + "T1,K1,equivalent,,,,\n"
+  })
+}
+
+// The ways in which a mapping can stand in for a blank in column b. Column a has the `known` cell.
+table Fallback      | known: Str | patterns: Str {
+  general_tolerance | "25"       | `["{a} {b}", "{a}"]`
+  usual_size        | ""         | `["{b}", "25 ±0.1"]`
+  cold_rating       | "10"       | `["{a} @ 20 C; {b} @ 100 C", "{a} @ 20 C"]`
+  derating          | "10"       | `["{a} @ 20 C; {b} @ 100 C", "{a}"]`
+  shorter_word      | "NBR"      | `["{a} {b}", "{a}"]`
+  usual_word        | ""         | `["{b}", "NBR"]`
+  shorter_family    | "seal"     | `["{a} {b}", "{a}"]`
+  usual_family      | ""         | `["{b}", "seal"]`
+}
+
+fn Fallback.rule(self) -> Text {
+  `{"attribute": "x", ` + match self {
+    :general_tolerance | :usual_size => `"must": "fit_within", "unit": "mm"}`
+    :cold_rating | :derating => `"must": "meet_or_exceed", "unit": "bar"}`
+    :shorter_word | :usual_word | :shorter_family | :usual_family => `"must": "equal"}`
+  }
+}
+
+// A catalog of one part, with `cell` in column b.
+fn Fallback.maker(self, cell: Str) -> Maker {
+  entry = `{"patterns": ` + @patterns + match self {
+    :general_tolerance | :usual_size => `, "unit": "mm", "general_tolerance": "±0.1 mm"}`
+    :cold_rating => `, "unit": "bar"}`
+    :derating => `, "unit": "bar", "derating": "1 @ 20 C; 0.5 @ 100 C"}`
+    :shorter_word | :usual_word | :shorter_family | :usual_family => "}"
+  }
+
+  layout = if self is :shorter_family | :usual_family {
+    `"attributes": {"x": {"patterns": ["NBR"]}}, "family": ` + entry
+  } else {
+    `"attributes": {"x": ` + entry + "}"
+  }
+
+  Maker { rows: "no,a,b\nP1,{@known},{cell}\n", layout }
+}
+
+// Compares a part that has the cell with one that's the same, but for a blank in its place.
+fn Fallback.compare_with_blank(self, cell: Str, is_ours: Bool) -> CommandResult {
+  (with_cell, with_blank) = (@maker(cell), @maker(""))
+  if is_ours {
+    compare(with_blank, with_cell, @rule())
+  } else {
+    compare(with_cell, with_blank, @rule())
+  }
+}
+
+fn offers_a_part(run: CommandResult) -> Bool {
+  csv.rows(run.stdout, ',')[1..].any(row => row[2] != "near_miss" and row[2] != "no_match")
+}
+
+test "no fallback stands for N/A, however it's typed and wherever it is" (typing: Typing)
+    with scenarios {
+  (fallback, is_ours) = (each(Fallback.all), each(false, true))
+  cell = typing.of_letters("na")
+  scenarios.run(main, autostart: false, () => {
+    run = fallback.compare_with_blank(cell, is_ours)
+    expect not offers_a_part(run)
+
+    undecided = fallback.compare_with_blank("TBD", is_ours)
+    expect run == CommandResult { ..undecided, stderr: undecided.stderr.replace("TBD", cell) }
+  })
+}
+
+test "each fallback stands for a blank, and for what's typed in place of one" with scenarios {
+  (fallback, is_ours) = (each(Fallback.all), each(false, true))
+  scenarios.run(main, autostart: false, () => {
+    for cell in ["", "-", "NULL", "NaN", "not applicable", "not specified", "unspecified"] {
+      run = fallback.compare_with_blank(cell, is_ours)
+      expect run.exit_code == 0 and run.stdout == header + "P1,P1,equivalent,,,,\n"
+    }
   })
 }

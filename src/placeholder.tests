@@ -1,4 +1,5 @@
 import unicode
+import ./helpers { Typing }
 
 test "each of Unicode's dashes is a blank" {
   for code in u32(0)..0x2_0000 {
@@ -11,52 +12,14 @@ test "each of Unicode's dashes is a blank" {
 
 table Phrase     | letters: Str    | meaning: Placeholder {
   nothing        | ""              | :blank
-  na             | "na"            | :blank
   not_applicable | "notapplicable" | :blank
   not_specified  | "notspecified"  | :blank
   question_mark  | "?"             | :unknown
+  na             | "na"            | :unknown
   tbd            | "tbd"           | :unknown
   unknown        | "unknown"       | :unknown
   on_request     | "onrequest"     | :unknown
   no_data        | "nodata"        | :unknown
-}
-
-type Form = lower | upper | full_width
-
-table Gap        | mark: Str {
-  nothing        | ""
-  space          | " "
-  no_break_space | "\u{a0}"
-  zero_width     | "\u{200b}"
-  soft_hyphen    | "\u{ad}"
-  dot            | "."
-  slash          | " / "
-  dash           | "-"
-  underscore     | "_"
-}
-
-table Frame | before: Str | after: Str {
-  nothing   | ""          | ""
-  round     | "("         | ")"
-  square    | "["         | "]"
-  angled    | "<"         | ">"
-}
-
-data Typing { forms: [Form; 3], gaps: [Gap; 3], frame: Frame }
-
-fn Typing.of_letters(self, letters: Str) -> Text {
-  var text: Text = @frame.before
-  for i, byte in letters.bytes {
-    text.push_char(match @forms[i % 3] {
-      :lower => Char(byte)
-      :upper => unicode.upper_char(Char(byte))
-      :full_width => Char.of(u32(byte) + 0xfee0) else panic("ASCII has full-width forms")
-    })
-
-    text.add(@gaps[i % 3].mark)
-  }
-
-  text + @frame.after
 }
 
 test "a placeholder means the same however it's typed" (phrase: Phrase, typing: Typing) {
