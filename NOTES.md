@@ -14,9 +14,6 @@ Each has an answer for now, which is the cautious one where there was a choice.
    attribute. An option allows more.
 5. **Should one unreadable cell stop the run?** It doesn't here. It blocks its part, is reported,
    and makes the exit code 1.
-6. **Does `N/A` beside other cells mean "not applicable"?** It does here, like a dash or a blank. So
-   the size takes the general tolerance, or the original is compared only at its other temperatures.
-   If a maker means "not available" by it, a part may be offered on a value that nobody gave.
 7. **Which other words mean "no data" in these catalogs?** One that isn't known here, such as `nil`,
    `k.A.` or `none`, is a value, so two catalogs can agree on it. It needs a blank synonym.
 8. **Must a rating's whole tolerance beat the original's?** Here the limits are compared low with low
@@ -29,7 +26,8 @@ Each has an answer for now, which is the cautious one where there was a choice.
 1. A replacement's whole tolerance range fits within the original's.
 2. No rounding ever decides a match: 1 in is 25.4 mm, and the last digit counts.
 3. A missing required value never counts as a pass, and nor does a value that can't be read. No
-   default stands for a value that a catalog says isn't known.
+   default stands for a value that a catalog says isn't known, and no comparison is left out of a
+   required rule because of one. `N/A` says that, unless a synonym gives it a meaning.
 4. Parts are called equivalent only when each can replace the other.
 5. A replacement is never weaker than the original, at any temperature that's compared.
 6. Every substitution and near miss is listed, with exactly the attributes that block it.
@@ -37,10 +35,13 @@ Each has an answer for now, which is the cautious one where there was a choice.
 ## Other rules
 - A blank cell is a missing value, and so is a placeholder, unless a synonym gives it a meaning.
   A placeholder's case, spaces and punctuation don't matter, so `n/a.` and `N-A` are `N/A`.
-- `N/A`, `NULL`, `not specified` or any dash is like a blank: beside other cells, the row takes the
-  pattern without it, and a general tolerance applies.
-- `TBD`, `unknown`, `on request`, `?`, `*` or a spreadsheet's error says that the value isn't known.
-  No default stands for it, and beside a cell that's filled in it makes the attribute unreadable.
+- `NULL`, `NaN`, `not applicable`, `not specified`, `unspecified` or any dash is like a blank: beside
+  other cells, the row takes the pattern without it, and a general tolerance applies.
+- `N/A`, `TBD`, `unknown`, `on request`, `?`, `*` or a spreadsheet's error says that the value isn't
+  known. Beside a cell that's filled in, it makes the attribute unreadable. Otherwise the value is
+  missing, with no warning, and not even a pattern that names no column stands for it.
+- A part has no family if one of its family's cells isn't known. It's compared with nothing, and is
+  reported as the family `""`, which has no rules.
 - What a synonym gives is a value, even if it's `N/A`. A blank synonym makes the cell a blank.
 - Words, synonyms, column names and unit symbols are case-sensitive. Space around a cell is ignored.
 - A notation that could mean two things is unreadable: a lone deviation (`25 -0.1`), a fraction of

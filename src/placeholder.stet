@@ -6,13 +6,12 @@ import unicode
 // `unknown` says that there's a value which the catalog doesn't give, and no default stands for it.
 pub type Placeholder = blank | unknown
 
-// These are without their spaces and punctuation, so "na" is also "N/A" and "(n.a.)".
-const blank_words: List<Text> = [
-  "", "na", "nan", "null", "unspecified", "notapplicable", "notspecified",
-]
+// These are without their spaces and punctuation, so "null" is also "<NULL>".
+const blank_words: List<Text> = ["", "nan", "null", "unspecified", "notapplicable", "notspecified"]
 
+// "na" is also "N/A" and "(n.a.)", by which many makers mean "not available".
 const unknown_words: List<Text> = [
-  "tba", "tbc", "tbd", "unknown", "nodata", "notavailable", "onrequest",
+  "na", "tba", "tbc", "tbd", "unknown", "nodata", "notavailable", "onrequest",
 ]
 
 pub fn Placeholder.parse(cell: Str) -> Placeholder? {

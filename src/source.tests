@@ -12,7 +12,8 @@ test "a pattern joins columns" {
 
 test "the pattern is chosen by which cells are filled, and none of them is dropped" {
   patterns: List<Text> = [`{a} @ 20 C; {b} @ 80 C; {c} @ 120 C`, `{a} @ 20 C`]
-  expect text_of(patterns, ["9", "", "n/a"]) == "9 @ 20 C"
+  expect text_of(patterns, ["9", "", "-"]) == "9 @ 20 C"
+  expect text_of(patterns, ["9", "", "n/a"]) fails Unreadable { .. }
   expect text_of(patterns, ["", "", ""]) is none
   expect text_of(patterns, ["9", "", "4"]) fails Unreadable { .. }
   expect text_of([`{d} {tolerance}`], ["", "0.1"]) fails Unreadable { .. }
