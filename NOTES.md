@@ -1,26 +1,7 @@
 # Notes
 
 ## Open questions about the spec
-Each has an answer for now, which is the cautious one where there was a choice.
-
-1. **Does an equal rating "exceed" the original's?** It does here. Otherwise no two rated parts
-   could ever be equivalent.
-2. **What is a dimension with no tolerance?** It's a missing tolerance, so it blocks a `fit`. Read
-   as exact, it would fit inside any range.
-3. **At which temperatures are ratings compared?** At all for which the original is rated, unless
-   the rule names the temperatures of service. A rating follows a straight line between two listed
-   temperatures, and doesn't exist outside them. One `@ 100 ±10 C` holds from 90 to 110 °C.
-4. **How near is a near miss?** Neither direction works, and one of them is blocked by a single
-   attribute. An option allows more.
-5. **Should one unreadable cell stop the run?** It doesn't here. It blocks its part, is reported,
-   and makes the exit code 1.
-7. **Which other words mean "no data" in these catalogs?** One that isn't known here, such as `nil`,
-   `k.A.` or `none`, is a value, so two catalogs can agree on it. It needs a blank synonym.
-8. **Must a rating's whole tolerance beat the original's?** Here the limits are compared low with low
-   and high with high, so `10.5 ±1 bar` replaces `10 ±1 bar`, although the two overlap. The stricter
-   reading would keep two identical parts from being equivalent.
-9. **May parts be equivalent when an optional value is missing?** They may here, even if the original
-   has the value, and `unchecked` names it. Requiring the rule makes them a near miss.
+There are none.
 
 ## Rules that must always hold
 1. A replacement's whole tolerance range fits within the original's.
@@ -31,6 +12,7 @@ Each has an answer for now, which is the cautious one where there was a choice.
 4. Parts are called equivalent only when each can replace the other.
 5. A replacement is never weaker than the original, at any temperature that's compared.
 6. Every substitution and near miss is listed, with exactly the attributes that block it.
+7. A cell whose synonym is `null` never passes a rule, and no default stands for it.
 
 ## Other rules
 - A blank cell is a missing value, and so is a placeholder, unless a synonym gives it a meaning.
@@ -42,8 +24,13 @@ Each has an answer for now, which is the cautious one where there was a choice.
   missing, with no warning, and not even a pattern that names no column stands for it.
 - A part has no family if one of its family's cells isn't known. It's compared with nothing, and is
   reported as the family `""`, which has no rules.
-- What a synonym gives is a value, even if it's `N/A`. A blank synonym makes the cell a blank.
+- Any other word, such as `nil`, `k.A.` or `none`, is a value until a synonym says otherwise, so two
+  catalogs can agree on it. The list of placeholders isn't to be lengthened.
+- Text that a synonym gives is a value, even if it's `N/A`. A blank synonym makes the cell a blank.
+  A `null` one makes it act as `TBD` does, even if it's a dash or is empty.
 - Words, synonyms, column names and unit symbols are case-sensitive. Space around a cell is ignored.
+- One unreadable cell doesn't stop the run. It blocks its part, is reported, and makes the exit
+  code 1.
 - A notation that could mean two things is unreadable: a lone deviation (`25 -0.1`), a fraction of
   anything but inches, a percentage of a temperature, an undeclared comma, a date (`2027-01-02`),
   a bare size whose tolerance is in another unit than its column, or a pair that has an unusual unit
@@ -54,13 +41,23 @@ Each has an answer for now, which is the cautious one where there was a choice.
 - In one cell, a bare rating beside one in an unusual unit is unreadable, as `100 bar @ 20 C; 60 @
   120 C` is in a column of MPa. A bare rating in a cell of its own is in its column's unit.
 - One number can't be spread over two cells, so `1` and `1/64` are never joined into `1 1/64`.
+- A dimension with no tolerance isn't taken as exact. It lacks a range, so it blocks `fit_within`.
+- Parts may be equivalent when an optional value is missing, even if the original has it, and
+  `unchecked` names it.
 - An optional rule still blocks if a value is unreadable, or if both are there and one lacks the
   range that the rule needs.
-- A rating that has a tolerance is compared at both of its limits. A rating by temperature can't
-  have one, so it's unreadable in a column that has a general tolerance.
+- An equal rating passes both `meet_or_exceed` and `not_exceed`.
+- Ratings that have tolerances are compared low with low and high with high, so `10.5 ±1 bar`
+  replaces `10 ±1 bar`, although the two overlap. A rating by temperature can't have a tolerance, so
+  it's unreadable in a column that has a general one.
+- Ratings are compared at all temperatures for which the original is rated, unless the rule names
+  those of service. A rating follows a straight line between two listed temperatures, and doesn't
+  exist outside them. One `@ 100 ±10 C` holds from 90 to 110 °C.
 - A rating with no temperature can't be compared with one that has them, or under a rule with `at`.
 - A blank or repeated part number, a missing column or a malformed row stops the run, and so does a
   rule whose attribute isn't mapped in both catalogs. A mapped attribute with no rule is ignored.
+- A pair is a near miss if neither direction works, and one of them is blocked by a single attribute,
+  or by no more than `--max-blockers`.
 - A part of theirs whose family has no rules is a `no_match`. Each such family is reported once for
   each catalog.
 - Rows follow their catalog's order, then the closest relation, then our catalog's order. A part of
