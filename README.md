@@ -56,7 +56,7 @@ column, the `family` (unless the rules have only one) and the `attributes`. A ca
 | `column` | The column that holds it |
 | `patterns` | Or, ways to join several columns, as in `["{ID} ±{Tol}", "{ID}"]`. A row uses the first that names exactly the cells that it fills. |
 | `unit` | The unit of numbers that have none |
-| `synonyms` | Replacements for whole cells, as in `{"Buna-N": "NBR", "k.A.": ""}` |
+| `synonyms` | Replacements for whole cells, as in `{"Buna-N": "NBR", "k.A.": null, "entfällt": ""}` |
 | `general_tolerance` | The tolerance of numbers that have none, as in `"±0.1 mm"` |
 | `derating` | Factors that turn a plain rating into one by temperature, as in `"1 @ -30 to 150 C; 0.9 @ 200 C"` |
 
@@ -72,6 +72,21 @@ The family takes `column` or `patterns`, and `synonyms`. A numeric cell can hold
 
 Units: um, mm, cm, m, thou, in, ft; N, daN, kN, kgf, lbf; Pa, kPa, bar, MPa, kgf/cm2, psi; C, F, K;
 rpm; m/s, m/min, ft/s, ft/min; g, kg, oz, lb; Nmm, Nm, lbf-in, lbf-ft; deg.
+
+### Cells with no value
+| The cell | Examples | Its synonym | What happens |
+|-|-|-|-|
+| Is a blank: there's nothing to list | empty, a dash, `NULL`, `NaN`, `not applicable`, `not specified` | `""` | The row takes the pattern without it, so a default such as the general tolerance may apply. |
+| Has a value that isn't known | `N/A`, `TBD`, `on request`, `?`, `#REF!` | `null` | No default applies. The attribute is unreadable if another of its cells is filled in, and otherwise it's missing. |
+
+A word that the program doesn't know, such as `none` or `k.A.`, is a value until a synonym says
+otherwise, so two catalogs can agree on it.
+- Use `null` where the maker means that the value isn't given, as in `{"auf Anfrage": null}`, or if
+  you aren't sure. It works for a dash too.
+- Use `""` only where the maker means that there's nothing to give, since a part may then be offered
+  on a default. If `N/A` is "not applicable" in a catalog, write `{"N/A": ""}`.
+
+A synonym matches one spelling, so `n/a` needs its own.
 
 ## What's proved, and what's tested
 The proofs begin once a cell has been read into numbers, and end before the report is written. They
@@ -95,8 +110,9 @@ These are only tested:
 | What | How |
 |-|-|
 | Reading numbers, units and tolerances, and working out the limits | Drawn values are written in each notation, with each kind of dash, space and decimal mark, and have to read back exactly. Unclear notations are tested by examples. |
-| Telling that a cell is missing | Each placeholder is put in both catalogs, and has to block. Some are also typed with drawn case, spaces and punctuation. Any other word counts as a value, so give a maker's own placeholders a blank synonym. |
+| Telling that a cell is missing | Each placeholder is put in both catalogs, and has to block. Some are also typed with drawn case, spaces and punctuation. Any other word counts as a value, until a synonym says otherwise. |
 | Joining cells by a pattern | With drawn patterns and units, each number has to keep its own value and unit, or the row be refused. No pattern may give a value to a row with a cell such as `TBD`. |
+| `N/A` and `null` synonyms | Under each kind of default, in either catalog and in the family, no part may be offered, and the run has to be as for `TBD`. |
 | The ISO 286 table | Each entry is compared with a second copy, and most with the standard's formula and its tenfold rule. Both copies were written from memory, and neither has been compared with the printed standard. |
 | Reading the rules, the mapping and the catalogs, derating, sorting parts into families, and writing the report | Whole reports are compared with a plain model, for drawn rules, settings and cells of every kind. The wording of `details` is tested by examples. |
 

@@ -1,7 +1,9 @@
 // These tests run the real main on a simulated machine.
 import csv
+import json
 import server/scenarios { CommandResult, check_all_or_nothing, read_file, run_command, write_file }
 import ./helpers { Typing }
+import ./source { Synonyms }
 
 const rules = `
   {"seal": [
@@ -338,6 +340,41 @@ test "a blank synonym makes N/A a blank" with scenarios {
   })
 }
 
+test "a cell whose synonym is null doesn't take the general tolerance" with scenarios {
+  theirs = bores_and_tolerances(
+    "T1,25,auf Anfrage\nT2,auf Anfrage,\nT3,25,-\nT4,25,\n",
+    `{"auf Anfrage": null, "-": null}`,
+  )
+  scenarios.run(main, autostart: false, () => {
+    run = compare(theirs, bores("K1,25 ±0.1\n"), bore_rule)
+    expect run.stdout == header + """
+      T1,K1,near_miss,bore,bore,,bore: unreadable in theirs
+      T2,K1,near_miss,bore,bore,,bore: missing from theirs
+      T3,K1,near_miss,bore,bore,,bore: unreadable in theirs
+      T4,K1,equivalent,,,,
+
+      """
+    expect run.exit_code == 1 and run.stderr.contains("T3")
+  })
+}
+
+test "two catalogs agree on a maker's own word unless its synonym is null" with scenarios {
+  layout = `"attributes": {"spring": {"column": "Spring", "synonyms": {"k.A.": null}}}`
+  theirs = Maker { rows: "no,Spring\nT1,k.A.\nT2,none\n", layout }
+  ours = Maker { rows: "no,Spring\nK1,k.A.\nK2,none\n", layout }
+  scenarios.run(main, autostart: false, () => {
+    run = compare(theirs, ours, `{"attribute": "spring", "must": "equal"}`)
+    expect run.stdout == header + """
+      T1,K1,near_miss,spring,spring,,spring: missing from both
+      T1,K2,near_miss,spring,spring,,spring: missing from theirs
+      T2,K2,equivalent,,,,
+      T2,K1,near_miss,spring,spring,,spring: missing from ours
+
+      """
+    expect run.exit_code == 0
+  })
+}
+
 // The ways in which a mapping can stand in for a blank in column b. Column a has the `known` cell.
 table Fallback      | known: Str | patterns: Str {
   general_tolerance | "25"       | `["{a} {b}", "{a}"]`
@@ -359,8 +396,8 @@ fn Fallback.rule(self) -> Text {
 }
 
 // A catalog of one part, with `cell` in column b.
-fn Fallback.maker(self, cell: Str) -> Maker {
-  entry = `{"patterns": ` + @patterns + match self {
+fn Fallback.maker(self, cell: Str, synonyms: Synonyms = Map()) -> Maker {
+  entry = "\{\"patterns\": {@patterns}, \"synonyms\": {json.encode(synonyms)}" + match self {
     :general_tolerance | :usual_size => `, "unit": "mm", "general_tolerance": "±0.1 mm"}`
     :cold_rating => `, "unit": "bar"}`
     :derating => `, "unit": "bar", "derating": "1 @ 20 C; 0.5 @ 100 C"}`
@@ -377,8 +414,13 @@ fn Fallback.maker(self, cell: Str) -> Maker {
 }
 
 // Compares a part that has the cell with one that's the same, but for a blank in its place.
-fn Fallback.compare_with_blank(self, cell: Str, is_ours: Bool) -> CommandResult {
-  (with_cell, with_blank) = (@maker(cell), @maker(""))
+fn Fallback.compare_with_blank(
+  self,
+  cell: Str,
+  is_ours: Bool,
+  synonyms: Synonyms = Map(),
+) -> CommandResult {
+  (with_cell, with_blank) = (@maker(cell, synonyms), @maker(""))
   if is_ours {
     compare(with_blank, with_cell, @rule())
   } else {
@@ -409,6 +451,20 @@ test "each fallback stands for a blank, and for what's typed in place of one" wi
     for cell in ["", "-", "NULL", "NaN", "not applicable", "not specified", "unspecified"] {
       run = fallback.compare_with_blank(cell, is_ours)
       expect run.exit_code == 0 and run.stdout == header + "P1,P1,equivalent,,,,\n"
+    }
+  })
+}
+
+test "a null synonym makes any cell act as TBD does, and a blank one as a blank" with scenarios {
+  (fallback, is_ours) = (each(Fallback.all), each(false, true))
+  scenarios.run(main, autostart: false, () => {
+    undecided = fallback.compare_with_blank("TBD", is_ours)
+    blank = fallback.compare_with_blank("", is_ours)
+    for cell in ["auf Anfrage", "0.1", "", "-", "NULL", "N/A", "TBD"] {
+      run = fallback.compare_with_blank(cell, is_ours, Map.of_pairs([(cell, none)]))
+      expect not offers_a_part(run)
+      expect run == CommandResult { ..undecided, stderr: undecided.stderr.replace("TBD", cell) }
+      expect fallback.compare_with_blank(cell, is_ours, Map.of_pairs([(cell, "")])) == blank
     }
   })
 }

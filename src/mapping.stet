@@ -6,7 +6,7 @@ import ./notation { Units }
 import ./quantity { Quantity }
 import ./rule { Rule }
 import ./rulebook { Rulebook }
-import ./source { Source }
+import ./source { Source, Synonyms }
 import ./units { Unit }
 
 pub data Mapping { theirs: Layout, ours: Layout }
@@ -30,7 +30,7 @@ data CatalogEntry {
 data Entry {
   column: Text?,
   patterns: List<Text> = [],
-  synonyms: Map<Text, Text> = Map(),
+  synonyms: Synonyms = Map(),
   unit: Text?,
   general_tolerance: Text?,
   derating: Text?,

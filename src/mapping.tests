@@ -86,3 +86,10 @@ test "a general tolerance is accepted only if it means the same in a cell" {
   shaft = layouts.ours.fields["seal"][1].quantity else panic("it has a unit")
   expect rule.are_equal(shaft.read("3"), shaft.read("3 in {tolerance}"))
 }
+
+test "a synonym is text or null, and nothing else" {
+  expect refusal(`"Compound"`, `"Compound", "synonyms": {"k.A.": null}`) == "accepted"
+
+  synonyms = each(`{"k.A.": 0}`, `{"k.A.": false}`, `{"k.A.": null, "k.A.": ""}`, "null")
+  expect refusal(`"Compound"`, `"Compound", "synonyms": ` + synonyms).contains("synonyms")
+}

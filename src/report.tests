@@ -11,7 +11,20 @@ type Steps = List<Step> where 1 <= it.size <= 3
 // A rating for every 5 or 10 °C, starting from 0 or 5 °C.
 data Ratings { starts_warm: Bool, is_spread: Bool, steps: Steps }
 
-type Cell = blank | placeholder | garbled | amount(Step) | limits(Step, Step) | rated(Ratings)
+// Each attribute's mapping has a null synonym for "k.A.".
+table Unknown   | text: Str {
+  spelled_out   | "unknown"
+  not_available | "N/A"
+  makers_own    | "k.A."
+}
+
+type Cell =
+  | blank
+  | placeholder(Unknown)
+  | garbled
+  | amount(Step)
+  | limits(Step, Step)
+  | rated(Ratings)
 
 // Bearings have the seals' rules in reverse, and belts have none.
 type Family = seal | bearing | belt
@@ -72,7 +85,7 @@ fn Ratings.temperature(self, i: Int) -> Int {
 // Under a rule for words, any cell that's filled in stands for one of three.
 fn Cell.word(self) -> Int? {
   match self {
-    :blank | :placeholder => none
+    :blank | :placeholder(_) => none
     :garbled => 0
     :amount(step) | :limits(step, _) => step
     :rated(ratings) => ratings.steps[0]
@@ -93,7 +106,7 @@ type Meaning =
 fn meaning_of(cell: Cell, check: Check, side: Side) -> Meaning {
   if check.must == :be_the_same_word { return :word(cell.word() else return :missing) }
   match (cell, check.setting(side)) {
-    (:blank | :placeholder, _) => :missing
+    (:blank | :placeholder(_), _) => :missing
     (:amount(step), :plain) => :exact(step)
     (:amount(step), :general_tolerance) => :between(step, step + 1)
     (:amount(step), :derating) => :by_degree(derated(step))
@@ -288,7 +301,7 @@ fn cell_text(cell: Cell, check: Check, side: Side) -> Text {
   measure = check.measure
   match cell {
     :blank => ""
-    :placeholder => "unknown"
+    :placeholder(unknown) => unknown.text
     :garbled => "high"
     :amount(step) => measure.amount(step, side)
     :limits(low, width) if side == :ours =>
@@ -333,11 +346,11 @@ fn rules_text(checks: [Check], family: Family) -> Text {
 
 fn settings_text(check: Check, side: Side) -> Text {
   if check.must == :be_the_same_word {
-    return "'synonyms': <'Word 0': 'w0', 'Word 1': 'w1', 'Word 2': 'w2'>"
+    return "'synonyms': <'Word 0': 'w0', 'Word 1': 'w1', 'Word 2': 'w2', 'k.A.': null>"
   }
 
   unit = check.measure.unit(side)
-  "'unit': '{unit}'" + match check.setting(side) {
+  "'synonyms': <'k.A.': null>, 'unit': '{unit}'" + match check.setting(side) {
     :plain => ""
     :general_tolerance => ", 'general_tolerance': '+{check.measure.amount(1, side)}/-0 {unit}'"
     :derating => ", 'derating': '1 @ 32 F to 5 C; 0.5 @ {temperature_text(15, side)}'"
@@ -381,7 +394,8 @@ test "the report matches the model" (
 }
 
 fn sample_cells() -> List<Cell> {
-  var cells: List<Cell> = [:blank, :placeholder, :garbled, :amount(0), :amount(1), :amount(2)]
+  var cells: List<Cell> = [:blank, :garbled, :amount(0), :amount(1), :amount(2)]
+  for unknown in Unknown.all { cells.push(:placeholder(unknown)) }
   cells.extend([:limits(0, 1), :limits(0, 2), :limits(1, 0), :limits(1, 1), :limits(1, 2)])
   shapes: List<Steps> = [[1], [1, 1], [2, 1], [0, 2], [2, 0, 2], [1, 1, 1]]
   for steps in shapes {

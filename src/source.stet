@@ -10,13 +10,12 @@ import ./terms { Unreadable }
 type Piece = literal(Text) | cell(Size)
 type Pattern = List<Piece>
 
-pub type Source {
-  pub readonly columns: List<Text>,
-  patterns: List<Pattern>,
-  synonyms: Map<Text, Text>,
-}
+// What to read in place of a whole cell. A synonym of none says that the cell's value isn't known.
+pub type Synonyms = Map<Text, Text?>
 
-pub fn Source.of_column(column: Str, synonyms: Map<Text, Text>) -> Source {
+pub type Source { pub readonly columns: List<Text>, patterns: List<Pattern>, synonyms: Synonyms }
+
+pub fn Source.of_column(column: Str, synonyms: Synonyms) -> Source {
   Source { columns: [column], patterns: [[:cell(0)]], synonyms }
 }
 
@@ -24,7 +23,7 @@ pub fn Source.of_constant(text: Str) -> Source {
   Source { columns: [], patterns: [[:literal(text)]], synonyms: Map() }
 }
 
-pub fn Source.of_patterns(texts: [Text], synonyms: Map<Text, Text>) -> Source {
+pub fn Source.of_patterns(texts: [Text], synonyms: Synonyms) -> Source {
   var columns = List<Text>(), patterns = List<Pattern>()
   for text in texts { patterns.push(parse_pattern(text, edit columns)) }
   Source { columns, patterns, synonyms }
@@ -84,7 +83,8 @@ pub fn Source.segments(self, cells: [Text], number_marks: Marks) -> List<Segment
 fn Source.content(self, cell: Str, number_marks: Marks) -> Content {
   trimmed = unicode.trim(cell)
   if @synonyms.get(trimmed) is some(synonym) {
-    return if synonym.is_blank() { :empty(:blank) } else { :filled(synonym) }
+    text = synonym else return :empty(:unknown)
+    return if text.is_blank() { :empty(:blank) } else { :filled(text) }
   }
 
   if Placeholder.parse(trimmed) is some(placeholder) { return :empty(placeholder) }

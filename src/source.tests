@@ -29,10 +29,20 @@ test "a word that only looks like a placeholder is a value" {
 }
 
 test "synonyms come before placeholders and number marks" {
-  synonyms: Map<Text, Text> = Map.of_pairs([("-", "open"), ("ask", ""), ("P6", "0/-0.008")])
+  synonyms: Synonyms = Map.of_pairs([("-", "open"), ("ask", ""), ("P6", "0/-0.008")])
   source = Source.of_column("a", synonyms)
   expect source.text(["-"], Marks {}) == "open"
   expect source.text(["ask"], Marks {}) is none
   expect source.text(["P6"], Marks { decimal: "," }) == "0/-0.008"
   expect source.text(["0,5"], Marks { decimal: "," }) == "0.5"
+}
+
+test "a null synonym is matched as others are, by the whole cell and its case" {
+  synonyms: Synonyms = Map.of_pairs([("k.A.", none), ("0,5", none), ("ask", "k.A.")])
+  source = Source.of_column("a", synonyms)
+  expect source.text([each("k.A.", " k.A.\u{a0}", "0,5")], Marks { decimal: "," }) is none
+  expect source.text(["ask"], Marks {}) == "k.A."
+
+  other = each("K.A.", "kA", "k.A. 2")
+  expect source.text([other], Marks {}) == other
 }
