@@ -89,8 +89,12 @@ otherwise, so two catalogs can agree on it.
 A synonym matches one spelling, so `n/a` needs its own.
 
 ## What's proved, and what's tested
-The proofs begin once a cell has been read into numbers, and end before the report is written. They
-cover calls that return, so they don't rule out a crash. These are proved for all values:
+Apart from the first, the proofs begin once a cell has been read into numbers. They end before the
+report is written, and cover calls that return, so they don't rule out a crash. These are proved for
+all values:
+- An attribute gets no value, and so no default, if one of its cells has a `null` synonym, or has no
+  synonym and was recognized as a value that isn't known. Recognizing `N/A` and its like, reading
+  the synonyms from the mapping, and the same rule for the family are only tested.
 - A `fit_within` rule passes exactly when every size that the replacement may have is one that the
   original may have, and `cover` is the reverse. Numbers are compared without rounding.
 - A missing value never passes a rule, and blocks a required one. An unreadable value always blocks.

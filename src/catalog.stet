@@ -84,6 +84,9 @@ fn read_family(row: csv.Reader, layout: Layout) -> Text {
 }
 
 fn read_value(field: Field, cells: [Text], number_marks: Marks) -> Value fails Unreadable {
+  // No default stands for a value that isn't known, whatever the patterns and the settings are.
+  claim if succeeds and cells.any(cell => field.source.is_unknown(cell)) { result is :missing }
+
   numeric =
     field.quantity else return :word(field.source.text(cells, Marks {}) else return :missing)
 

@@ -54,6 +54,13 @@ pub fn Source.text(self, cells: [Text], number_marks: Marks) -> Text? {
   join(try @segments(cells, number_marks))
 }
 
+// The cell's synonym is null, or it has no synonym and is a placeholder such as "N/A" or "TBD".
+pub spec fn Source.is_unknown(self, cell: Str) -> Bool {
+  trimmed = unicode.trim(cell)
+  synonym = @synonyms.get(trimmed) else return Placeholder.parse(trimmed) == :unknown
+  synonym is none
+}
+
 // Fills in a pattern from a row, or returns none if its cells say nothing. They follow `columns`.
 pub fn Source.segments(self, cells: [Text], number_marks: Marks) -> List<Segment>? {
   contents = cells.map(cell => @content(cell, number_marks))
