@@ -17,8 +17,8 @@ There are none.
 ## Other rules
 - A blank cell is a missing value, and so is a placeholder, unless a synonym gives it a meaning.
   A placeholder's case, spaces and punctuation don't matter, so `n/a.` and `N-A` are `N/A`.
-- `NULL`, `NaN`, `not applicable`, `not specified`, `unspecified` or any dash is like a blank: beside
-  other cells, the row takes the pattern without it, and a general tolerance applies.
+- `NULL`, `NaN`, `not applicable`, `not specified`, `unspecified` or any dash is like a blank:
+  beside other cells, the row takes the pattern without it, and a general tolerance applies.
 - `N/A`, `TBD`, `unknown`, `on request`, `?`, `*` or a spreadsheet's error says that the value isn't
   known. Beside a cell that's filled in, it makes the attribute unreadable. Otherwise the value is
   missing, with no warning, and not even a pattern that names no column stands for it.
@@ -56,8 +56,8 @@ There are none.
 - A rating with no temperature can't be compared with one that has them, or under a rule with `at`.
 - A blank or repeated part number, a missing column or a malformed row stops the run, and so does a
   rule whose attribute isn't mapped in both catalogs. A mapped attribute with no rule is ignored.
-- A pair is a near miss if neither direction works, and one of them is blocked by a single attribute,
-  or by no more than `--max-blockers`.
+- A pair is a near miss if neither direction works, and one of them is blocked by a single
+  attribute, or by no more than `--max-blockers`.
 - A part of theirs whose family has no rules is a `no_match`. Each such family is reported once for
   each catalog.
 - Rows follow their catalog's order, then the closest relation, then our catalog's order. A part of

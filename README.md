@@ -74,7 +74,7 @@ Units: um, mm, cm, m, thou, in, ft; N, daN, kN, kgf, lbf; Pa, kPa, bar, MPa, kgf
 rpm; m/s, m/min, ft/s, ft/min; g, kg, oz, lb; Nmm, Nm, lbf-in, lbf-ft; deg.
 
 ### Cells with no value
-| The cell | Examples | Its synonym | What happens |
+| The cell | Examples | The synonym that says so | What happens |
 |-|-|-|-|
 | Is a blank: there's nothing to list | empty, a dash, `NULL`, `NaN`, `not applicable`, `not specified` | `""` | The row takes the pattern without it, so a default such as the general tolerance may apply. |
 | Has a value that isn't known | `N/A`, `TBD`, `on request`, `?`, `#REF!` | `null` | No default applies. The attribute is unreadable if another of its cells is filled in, and otherwise it's missing. |
@@ -86,12 +86,13 @@ otherwise, so two catalogs can agree on it.
 - Use `""` only where the maker means that there's nothing to give, since a part may then be offered
   on a default. If `N/A` is "not applicable" in a catalog, write `{"N/A": ""}`.
 
-A synonym matches one spelling, so `n/a` needs its own.
+A synonym matches one spelling, so `n/a` needs its own. A part whose family isn't known is compared
+with nothing, and makes the exit code 1.
 
 ## What's proved, and what's tested
-Apart from the first, the proofs begin once a cell has been read into numbers. They end before the
-report is written, and cover calls that return, so they don't rule out a crash. These are proved for
-all values:
+Apart from the first one below, the proofs begin once a cell has been read into numbers. They end
+before the report is written, and cover calls that return, so they don't rule out a crash. These are
+proved for all values:
 - An attribute gets no value, and so no default, if one of its cells has a `null` synonym, or has no
   synonym and was recognized as a value that isn't known. Recognizing `N/A` and its like, reading
   the synonyms from the mapping, and the same rule for the family are only tested.
