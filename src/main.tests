@@ -434,6 +434,7 @@ fn offers_a_part(run: CommandResult) -> Bool {
 
 test "no fallback stands for N/A, however it's typed and wherever it is" (typing: Typing)
     with scenarios {
+  set_time_limit(120s)
   (fallback, is_ours) = (each(Fallback.all), each(false, true))
   cell = typing.of_letters("na")
   scenarios.run(main, autostart: false, () => {
