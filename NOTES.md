@@ -13,6 +13,10 @@ There are none.
 5. A replacement is never weaker than the original, at any temperature that's compared.
 6. Every substitution and near miss is listed, with exactly the attributes that block it.
 7. A cell whose synonym is `null` never passes a rule, and no default stands for it.
+8. One word replaces a different one only by an approved chain in that direction, and no part is
+   offered until everything that the chain needs has been compared and has passed.
+9. Every offer that rests on a stand-in says so.
+10. With `--exact-words`, every answer is as if the rules listed no approvals.
 
 ## Other rules
 - A blank cell is a missing value, and so is a placeholder, unless a synonym gives it a meaning.
@@ -56,12 +60,20 @@ There are none.
 - A rating with no temperature can't be compared with one that has them, or under a rule with `at`.
 - A blank or repeated part number, a missing column or a malformed row stops the run, and so does a
   rule whose attribute isn't mapped in both catalogs. A mapped attribute with no rule is ignored.
+- An approval's words aren't trimmed, and no synonym is applied to them. A word or a note that's
+  only spaces, of any kind, is blank.
+- `stand_ins` is refused on an `equal` rule that has a unit, and an empty list is refused wherever
+  a full one would be. `null` in place of the list or of a note is the same as leaving it out.
+- A needed attribute that's required and missing isn't unchecked. It blocks by itself, and leaves
+  the chain usable. A needed word that passes by a stand-in of its own has passed.
+- A word never stands in for itself, even where a loop leads back to it.
 - A pair is a near miss if neither direction works, and one of them is blocked by a single
   attribute, or by no more than `--max-blockers`.
 - A part of theirs whose family has no rules is a `no_match`. Each such family is reported once for
   each catalog.
-- Rows follow their catalog's order, then the closest relation, then our catalog's order. A part of
-  ours that matches nothing has no row.
+- Rows follow their catalog's order, then the closest relation, then the fewest of our words that
+  stand in for theirs, then our catalog's order. Those words count even in a direction that
+  `details` leaves out. A part of ours that matches nothing has no row.
 - A number in `details` that had to be rounded begins with `~`. Temperatures of ratings are in °C.
 - A cell of the report that a spreadsheet would run as a formula begins with `'`.
 - `--out` is written whole or not at all, and can't be one of the inputs.
