@@ -2,6 +2,7 @@
 import ./curve { Curve, stays_under }
 import ./interval { Interval, is_inside }
 import ./number { Number, at_most }
+import ./stand_ins { StandIns }
 import ./units { Unit }
 
 // What a catalog says about one attribute of one part. Amounts are in the rule's unit.
@@ -18,6 +19,7 @@ pub data Rule {
   unit: Unit?,  // A rule with no unit compares words.
   is_required: Bool = true,
   service_temperatures: Interval? = none,  // in °C
+  stand_ins: StandIns = StandIns([]),
 }
 
 pub table Verdict | blocks: Bool {

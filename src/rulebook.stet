@@ -1,16 +1,38 @@
 // The rules file: for each family of parts, what a replacement has to do.
 import json { Json }
+import unicode
 import ./invalid { Invalid }
 import ./notation
 import ./rule { Demand, Rule }
+import ./stand_ins { Approval, StandIns }
 import ./units { Unit }
 
 // Each family's rules, by its name.
 pub type Rulebook = Map<Text, List<Rule>>
 
-data Entry { attribute: Text, demand: Demand, unit: Text?, required: Bool = true, at: Text? }
+data Entry {
+  attribute: Text,
+  demand: Demand,
+  unit: Text?,
+  required: Bool = true,
+  at: Text?,
+  stand_ins: List<ApprovalEntry>?,
+}
+
+data ApprovalEntry {
+  word: Text,
+  stands_for: Text,
+  chains: Bool = false,
+  needs: List<Text> = [],
+  note: Text?,
+}
 
 Entry is Json { demand as "must" }
+
+ApprovalEntry is Json {
+  word as "use"
+  stands_for as "for"
+}
 
 pub fn parse(text: Str) -> Rulebook {
   families = json.decode_strict<Map<Text, List<Entry>>>(text) catch e {
@@ -38,7 +60,7 @@ fn family_rules(entries: [Entry]) -> List<Rule> {
       fail Invalid { message: "{entry.attribute}: there are two rules for it" }
     }
 
-    rules.push(invalid.about(entry.attribute, () => entry.to_rule()))
+    rules.push(invalid.about(entry.attribute, () => entry.to_rule(entries)))
   }
 
   if not rules.any(each_rule => each_rule.is_required) {
@@ -48,7 +70,7 @@ fn family_rules(entries: [Entry]) -> List<Rule> {
   rules
 }
 
-fn Entry.to_rule(self) -> Rule {
+fn Entry.to_rule(self, family: [Entry]) -> Rule {
   if @attribute.is_blank() { fail Invalid { message: "an attribute needs a name" } }
   if @unit is none and @demand != :equal {
     fail Invalid { message: "{@demand.name} needs a unit, which may be \"number\"" }
@@ -66,8 +88,46 @@ fn Entry.to_rule(self) -> Rule {
     service_temperatures: @at.map(
       text => invalid.reading(text, () => notation.read_temperatures(text))
     ),
+    stand_ins: StandIns(@approvals(family)),
   }
 }
+
+fn Entry.approvals(self, family: [Entry]) -> List<Approval> {
+  listed = @stand_ins else return []
+  if @demand != :equal or @unit is not none {
+    fail Invalid { message: `"stand_ins" is only for an equal rule with no unit` }
+  }
+
+  var approvals = List<Approval>(), pairs = Set<(Text, Text)>()
+  for entry in listed {
+    place = "\"{entry.word}\" for \"{entry.stands_for}\""
+    if pairs.has((entry.word, entry.stands_for)) {
+      fail Invalid { message: "{place}: it's approved twice" }
+    }
+
+    pairs.add((entry.word, entry.stands_for))
+    approvals.push(invalid.about(place, () => entry.to_approval(@attribute, family)))
+  }
+
+  approvals
+}
+
+fn ApprovalEntry.to_approval(self, attribute: Str, family: [Entry]) -> Approval {
+  if is_blank(@word) or is_blank(@stands_for) { fail Invalid { message: "a word is blank" } }
+  if @word == @stands_for { fail Invalid { message: "a word can't stand in for itself" } }
+  if @note is some(note) and is_blank(note) { fail Invalid { message: "its note is blank" } }
+
+  needs = @needs.map(need => {
+    family.find_where(other => other.attribute == need and need != attribute) else fail Invalid {
+      message: "it needs \"{need}\", which isn't another attribute with a rule in the family",
+    }
+  })
+
+  Approval { word: @word, stands_for: @stands_for, chains: @chains, needs, note: @note }
+}
+
+// Any kind of space is blank, as it is in a cell.
+fn is_blank(text: Str) -> Bool { unicode.trim(text).is_empty() }
 
 pub fn parse_unit(symbol: Str) -> Unit {
   Unit.from_symbol(symbol) else fail Invalid { message: "\"{symbol}\" isn't a known unit" }

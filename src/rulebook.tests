@@ -42,3 +42,61 @@ test "a misspelled word isn't skipped" {
   expect refusal(`{"attribute": "d", "must": "equal", "requierd": true}`).contains("requierd")
   expect refusal(`{"attribute": "d", "must": "fit"}`).contains("fit_within")
 }
+
+// The rules for a lip with these approvals, and for a speed.
+fn lip_rules(approvals: Str) -> Text {
+  `{"attribute": "lip", "must": "equal", "stand_ins": [`
+    + approvals
+    + "]}, "
+    + `{"attribute": "speed", "must": "meet_or_exceed", "unit": "rpm"}`
+}
+
+test "an approval is read with its needs, which may come later in the family" {
+  listed = `
+    {"use": "a", "for": "b"},
+    {"use": "b", "for": "a", "chains": true, "needs": ["speed"], "note": "stiffer"}
+    `
+  expect parse(`{"seal": [` + lip_rules(listed) + "]}")["seal"][0].stand_ins.approvals == [
+    Approval { word: "a", stands_for: "b", chains: false, needs: [], note: none },
+    Approval { word: "b", stands_for: "a", chains: true, needs: [1], note: "stiffer" },
+  ]
+  expect refusal(lip_rules("")) == "accepted"
+}
+
+test "only an equal rule for words may list approvals, even an empty list of them" {
+  must = each(Demand.all).name
+  listed = each("", `{"use": "a", "for": "b"}`)
+  entry =
+    "\{\"attribute\": \"d\", \"must\": \"{must}\", \"unit\": \"mm\", \"stand_ins\": [{listed}]}"
+  expect refusal(entry) == `seal: d: "stand_ins" is only for an equal rule with no unit`
+}
+
+test "an approval can't have a blank word or note" {
+  blank = each("", " ", "\u{a0}")
+  expect refusal(lip_rules(`{"for": "b", "use": "` + blank + `"}`))
+    == "seal: lip: \"{blank}\" for \"b\": a word is blank"
+  expect refusal(lip_rules(`{"use": "a", "for": "` + blank + `"}`))
+    == "seal: lip: \"a\" for \"{blank}\": a word is blank"
+  expect refusal(lip_rules(`{"use": "a", "for": "b", "note": "` + blank + `"}`))
+    == `seal: lip: "a" for "b": its note is blank`
+}
+
+test "a word isn't approved for itself, or twice for another" {
+  expect refusal(lip_rules(`{"use": "a", "for": "a"}`))
+    == `seal: lip: "a" for "a": a word can't stand in for itself`
+  expect refusal(lip_rules(`{"use": "a", "for": "b"}, {"use": "a", "for": "b", "chains": true}`))
+    == `seal: lip: "a" for "b": it's approved twice`
+}
+
+test "a need is another attribute with a rule in the same family" {
+  need = each("lip", "sped", "", "cage")
+  seal = lip_rules(`{"use": "a", "for": "b", "needs": ["speed", "` + need + `"]}`)
+  message = "seal: lip: \"a\" for \"b\": it needs \"{need}\", "
+    + "which isn't another attribute with a rule in the family"
+  expect refusal(seal + `], "bearing": [{"attribute": "cage", "must": "equal"}`) == message
+}
+
+test "an approval's misspelled setting isn't skipped" {
+  expect refusal(lip_rules(`{"use": "a", "for": "b", "need": ["speed"]}`)).contains("need")
+  expect refusal(lip_rules(`{"use": "a"}`)).contains("for")
+}
