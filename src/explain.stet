@@ -1,4 +1,4 @@
-// Says in words why an attribute blocks a substitution.
+// Says in words why an attribute blocks a substitution, or what stands in for what.
 import ./number { texts_apart }
 import ./rule { Rule, Value }
 import ./units { Unit }
@@ -35,6 +35,47 @@ pub fn explain(by: Rule, ours: Value, theirs: Value, side: Side) -> Text {
   }
 
   "{by.attribute}: {reason}"
+}
+
+// Says that the word on `side` stands in for the other, with the notes of the best usable chain.
+pub fn stand_in(by: Rule, ours: Value, theirs: Value, side: Side, unchecked: [Int]) -> Text {
+  (offered, wanted) = words_of(ours, theirs, side) else panic("only a word stands in")
+  chain = by.stand_ins.best_chain(offered, wanted, unchecked) else panic("a chain approved it")
+  var notes = Set<Text>()
+  var text = "{by.attribute}: {side.name} ({offered}) stands in for {side.other().name} ({wanted})"
+  for a in chain {
+    note = by.stand_ins.approvals[a].note else continue
+    if notes.add(note) { text.add(" [{note}]") }
+  }
+
+  text
+}
+
+// Explains a blocker under rule `i` by what its best chain lacks, or returns none if it has no
+// chain.
+pub fn unmet_needs(
+  rules: [Rule],
+  i: Size,
+  ours: Value,
+  theirs: Value,
+  side: Side,
+  unchecked: [Int],
+) -> Text? {
+  by = rules[i]
+  (offered, wanted) = try words_of(ours, theirs, side)
+  chain = try by.stand_ins.best_chain(offered, wanted, [])
+  lacking = unchecked
+    .filter(need => chain.any(a => by.stand_ins.approvals[a].needs.has(need)))
+    .map(need => rules[need].attribute)
+  "{by.attribute}: {side.name} ({offered}) can't stand in for {side.other().name} ({wanted}) "
+    + "without {lacking.join(" and ")}"
+}
+
+// Returns the word on `side`, and then the other.
+fn words_of(ours: Value, theirs: Value, side: Side) -> (Str, Str)? {
+  :word(our_word) = ours else return none
+  :word(their_word) = theirs else return none
+  if side == :ours { (our_word, their_word) } else { (their_word, our_word) }
 }
 
 fn whose(ours: Value, theirs: Value, is_at_fault: fn(Value) -> Bool) -> Str {

@@ -220,12 +220,12 @@ data Maker { rows: Text, layout: Text }
 
 fn Maker.json(self) -> Text { `{"part": "no", ` + @layout + "}" }
 
-fn compare(theirs: Maker, ours: Maker, seal_rules: Str) -> CommandResult {
+fn compare(theirs: Maker, ours: Maker, seal_rules: Str, options: Str = "") -> CommandResult {
   write_file("t.csv", theirs.rows)
   write_file("o.csv", ours.rows)
   write_file("r.json", `{"seal": [` + seal_rules + "]}")
   write_file("m.json", `{"theirs": ` + theirs.json() + `, "ours": ` + ours.json() + "}")
-  run_command(inputs)
+  run_command("{inputs} {options}")
 }
 
 const bore_rule = `{"attribute": "bore", "must": "fit_within", "unit": "mm"}`
@@ -466,6 +466,158 @@ test "a null synonym makes any cell act as TBD does, and a blank one as a blank"
       expect not offers_a_part(run)
       expect run == CommandResult { ..undecided, stderr: undecided.stderr.replace("TBD", cell) }
       expect fallback.compare_with_blank(cell, is_ours, Map.of_pairs([(cell, "")])) == blank
+    }
+  })
+}
+
+// A catalog whose columns are named for its attributes.
+fn named_columns(rows: Str) -> Maker {
+  columns = rows.lines()[0].split(',').list()
+  entries = columns[1..].map(name => {
+    unit = match name {
+      "speed" => `, "unit": "rpm"`
+      "pressure" => `, "unit": "bar"`
+      else => ""
+    }
+
+    "\"{name}\": \{\"column\": \"{name}\"{unit}}"
+  })
+
+  Maker { rows, layout: `"attributes": {` + entries.join(", ") + "}" }
+}
+
+const optional_speed =
+  `{"attribute": "speed", "must": "meet_or_exceed", "unit": "rpm", "required": false}`
+
+test "an approved word stands in one way, after synonyms, and only in its family" with scenarios {
+  scenarios.run(main, autostart: false, () => {
+    write_file(
+      "t.csv",
+      "no,family,material\nT1,seal,Buna-N\nT2,seal,HNBR\nT3,seal,TBD\nT4,seal,nbr\nT5,bearing,NBR\n",
+    )
+    write_file("o.csv", "no,family,material\nK1,seal,HNBR\nK2,seal,NBR\nK3,bearing,HNBR\n")
+    write_file(
+      "m.json",
+      `
+        {"theirs": {"part": "no", "family": {"column": "family"}, "attributes": {
+           "material": {"column": "material", "synonyms": {"Buna-N": "NBR"}}}},
+         "ours": {"part": "no", "family": {"column": "family"}, "attributes": {
+           "material": {"column": "material"}}}}
+        `,
+    )
+    write_file(
+      "r.json",
+      `
+        {"seal": [{"attribute": "material", "must": "equal", "stand_ins": [
+           {"use": "HNBR", "for": "NBR", "note": "costs more"}]}],
+         "bearing": [{"attribute": "material", "must": "equal"}]}
+        `,
+    )
+    run = run_command(inputs)
+    expect run.exit_code == 0
+    expect run.stdout == header + """
+      T1,K2,equivalent,,,,
+      T1,K1,ours_replaces_theirs,,material,,material: ours (HNBR) stands in for theirs (NBR) [costs more] | material: ours is HNBR and theirs is NBR
+      T2,K1,equivalent,,,,
+      T2,K2,theirs_replaces_ours,material,,,material: ours is NBR and theirs is HNBR | material: theirs (HNBR) stands in for ours (NBR) [costs more]
+      T3,K1,near_miss,material,material,,material: missing from theirs
+      T3,K2,near_miss,material,material,,material: missing from theirs
+      T4,K1,near_miss,material,material,,material: ours is HNBR and theirs is nbr
+      T4,K2,near_miss,material,material,,material: ours is NBR and theirs is nbr
+      T5,K3,near_miss,material,material,,material: ours is HNBR and theirs is NBR
+
+      """
+  })
+}
+
+test "approvals join into chains and loops, and each note is given once" with scenarios {
+  theirs = named_columns("no,grade\nT1,P0\nT2,EMQ\nT3,ABEC3\n")
+  ours = named_columns("no,grade\nK1,P4\nK2,P6\nK3,P0\n")
+  grade_rule = `
+    {"attribute": "grade", "must": "equal", "stand_ins": [
+      {"use": "P6", "for": "P0", "chains": true, "note": "tighter"},
+      {"use": "P5", "for": "P6", "chains": true, "note": "precision"},
+      {"use": "P4", "for": "P5", "chains": true, "note": "tighter"},
+      {"use": "P0", "for": "EMQ"},
+      {"use": "ABEC3", "for": "P6", "chains": true},
+      {"use": "P6", "for": "ABEC3", "chains": true}]}
+    `
+  scenarios.run(main, autostart: false, () => {
+    run = compare(theirs, ours, grade_rule, "--max-blockers 0")
+    expect run.exit_code == 0
+    expect run.stdout == header + """
+      T1,K3,equivalent,,,,
+      T1,K1,ours_replaces_theirs,,grade,,grade: ours (P4) stands in for theirs (P0) [tighter] [precision]
+      T1,K2,ours_replaces_theirs,,grade,,grade: ours (P6) stands in for theirs (P0) [tighter]
+      T2,K3,ours_replaces_theirs,,grade,,grade: ours (P0) stands in for theirs (EMQ)
+      T3,K2,equivalent,,,,grade: ours (P6) stands in for theirs (ABEC3) | grade: theirs (ABEC3) stands in for ours (P6)
+      T3,K1,ours_replaces_theirs,,grade,,grade: ours (P4) stands in for theirs (ABEC3) [tighter] [precision]
+      T3,K3,theirs_replaces_ours,grade,,,grade: theirs (ABEC3) stands in for ours (P0) [tighter]
+
+      """
+  })
+}
+
+test "an unchecked need blocks the word, and one that fails blocks by itself" with scenarios {
+  theirs = named_columns("no,closure,speed\nT1,Z,8000\nT2,Z,N/A\nT3,ZZ,12000\nT4,ZZ,fast\n")
+  ours = named_columns("no,closure,speed\nK1,2RS,9000\n")
+  closure_rule = `
+    {"attribute": "closure", "must": "equal", "stand_ins": [
+      {"use": "ZZ", "for": "Z", "chains": true},
+      {"use": "2RS", "for": "ZZ", "chains": true, "needs": ["speed"], "note": "more friction"}]}
+    `
+  scenarios.run(main, autostart: false, () => {
+    run = compare(theirs, ours, "{closure_rule}, {optional_speed}")
+    expect run.exit_code == 1 and run.stderr.contains("T4")
+    expect run.stdout == header + """
+      T1,K1,ours_replaces_theirs,,closure | speed,,closure: ours (2RS) stands in for theirs (Z) [more friction]
+      T2,K1,near_miss,closure,closure,speed,closure: ours (2RS) can't stand in for theirs (Z) without speed | closure: ours is 2RS and theirs is Z
+      T3,K1,near_miss,speed,closure,,closure: ours (2RS) stands in for theirs (ZZ) [more friction] | speed: ours (9000 rpm) is below theirs (12000 rpm) | closure: ours is 2RS and theirs is ZZ
+      T4,K1,near_miss,speed,closure | speed,,closure: ours (2RS) stands in for theirs (ZZ) [more friction] | speed: unreadable in theirs
+
+      """
+  })
+}
+
+test "the notes are the best usable chain's, and what's lacking is the best chain's"
+    with scenarios {
+  theirs =
+    named_columns("no,material,speed,pressure\nT1,NBR,3000,2\nT2,NBR,3000,\nT3,NBR,,2\nT4,NBR,,\n")
+  ours = named_columns("no,material,speed,pressure\nK1,FKM,4000,3\n")
+  other_rules = `
+    {"attribute": "material", "must": "equal", "stand_ins": [
+      {"use": "HNBR", "for": "NBR", "chains": true, "note": "from HNBR"},
+      {"use": "FKM", "for": "ACM", "chains": true, "needs": ["speed"], "note": "to ACM"},
+      {"use": "FKM", "for": "HNBR", "chains": true, "needs": ["pressure"], "note": "to HNBR"},
+      {"use": "ACM", "for": "NBR", "chains": true, "note": "from ACM"},
+      {"use": "FKM", "for": "NBR", "needs": ["pressure", "speed"], "note": "direct"}]},
+    {"attribute": "pressure", "must": "meet_or_exceed", "unit": "bar", "required": false}
+    `
+  scenarios.run(main, autostart: false, () => {
+    run = compare(theirs, ours, "{optional_speed}, {other_rules}")
+    expect run.exit_code == 0
+    expect run.stdout == header + """
+      T1,K1,ours_replaces_theirs,,speed | material | pressure,,material: ours (FKM) stands in for theirs (NBR) [direct]
+      T2,K1,ours_replaces_theirs,,speed | material,pressure,material: ours (FKM) stands in for theirs (NBR) [to ACM] [from ACM]
+      T3,K1,ours_replaces_theirs,,material | pressure,speed,material: ours (FKM) stands in for theirs (NBR) [to HNBR] [from HNBR]
+      T4,K1,near_miss,material,material,speed | pressure,material: ours (FKM) can't stand in for theirs (NBR) without speed and pressure | material: ours is FKM and theirs is NBR
+
+      """
+  })
+}
+
+test "a misspelled need stops the run" with scenarios {
+  theirs = named_columns("no,closure,speed\nT1,ZZ,8000\n")
+  ours = named_columns("no,closure,speed\nK1,2RS,9000\n")
+  closure_rule = `
+    {"attribute": "closure", "must": "equal", "stand_ins": [
+      {"use": "2RS", "for": "ZZ", "needs": ["sped"]}]}
+    `
+  scenarios.run(main, autostart: false, () => {
+    expect compare(theirs, ours, "{closure_rule}, {optional_speed}") == CommandResult {
+      exit_code: 2,
+      stderr: `crossref: r.json: seal: closure: "2RS" for "ZZ": it needs "sped", `
+        + "which isn't another attribute with a rule in the family\n",
     }
   })
 }

@@ -1,19 +1,48 @@
 // How two parts relate, once every rule has been applied in both directions.
 import ./fraction { Fraction }
 import ./rule { Rule, Value, allows, is_waived, satisfies }
+import ./stand_ins { is_approved }
 
 // A part has a value for each of its family's rules, in the rules' order.
 pub data Part { number: Text, family: Text, values: List<Value> }
 
 pub type Relation = equivalent | ours_replaces_theirs | theirs_replaces_ours | near_miss
 
+pub spec fn waived_rules(rules: [Rule], a: Part, b: Part) -> [Int] {
+  range_list(0, rules.size).filter(i => is_waived(rules[i], a.values[i], b.values[i]))
+}
+
+// Under rule `i`, a usable chain of approvals leads from the replacement's word to the original's.
+pub spec fn has_approval(rules: [Rule], i: Int, replacement: Part, original: Part) -> Bool {
+  rules[i].demand == :equal
+    and replacement.values[i] is :word(offered)
+    and original.values[i] is :word(wanted)
+    and is_approved(
+      rules[i].stand_ins.approvals,
+      offered,
+      wanted,
+      waived_rules(rules, replacement, original),
+    )
+}
+
+// The two values were compared, and passed.
+spec fn is_met(rules: [Rule], i: Int, replacement: Part, original: Part) -> Bool {
+  satisfies(rules[i], replacement.values[i], original.values[i])
+    or has_approval(rules, i, replacement, original)
+}
+
+pub spec fn accepts(rules: [Rule], i: Int, replacement: Part, original: Part) -> Bool {
+  allows(rules[i], replacement.values[i], original.values[i])
+    or has_approval(rules, i, replacement, original)
+}
+
 pub spec fn can_replace(rules: [Rule], replacement: Part, original: Part) -> Bool {
-  every i in 0..rules.size { allows(rules[i], replacement.values[i], original.values[i]) }
+  every i in 0..rules.size { accepts(rules, i, replacement, original) }
 }
 
 // How many of the first `n` rules stand in the way.
 pub spec fn blocker_count(rules: [Rule], replacement: Part, original: Part, n: Int) -> Int {
-  range_list(0, n).count(i => not allows(rules[i], replacement.values[i], original.values[i]))
+  range_list(0, n).count(i => not accepts(rules, i, replacement, original))
 }
 
 pub spec fn relation_of(rules: [Rule], theirs: Part, ours: Part, max_blockers: Int) -> Relation? {
@@ -61,28 +90,45 @@ fn count_blockers(rules: [Rule], replacement: Part, original: Part, limit: Size)
   claim (result is not none) == (blocker_count(rules, replacement, original, rules.size) <= limit)
 
   var count = 0
-  for i, each_rule in rules {
+  for i in 0..rules.size {
     invariant count == blocker_count(rules, replacement, original, i) and count <= limit
-    invariant (count == 0)
-      == every j in 0..i { allows(rules[j], replacement.values[j], original.values[j]) }
+    invariant (count == 0) == every j in 0..i { accepts(rules, j, replacement, original) }
 
-    if each_rule.judge(replacement.values[i], original.values[i]).blocks { count += 1 }
+    if blocks(rules, i, replacement, original) { count += 1 }
     if count > limit { return none }
   }
 
   count
 }
 
+fn blocks(rules: [Rule], i: Size, replacement: Part, original: Part) -> Bool {
+  rules[i].judge(replacement.values[i], original.values[i]).blocks
+    and not stands_in(rules, i, replacement, original)
+}
+
+// Whether the replacement's word for rule `i` stands in for the original's.
+pub fn stands_in(rules: [Rule], i: Size, replacement: Part, original: Part) -> Bool {
+  require replacement.values.size == rules.size and original.values.size == rules.size
+
+  claim result == has_approval(rules, i, replacement, original)
+
+  if rules[i].stand_ins.approvals.is_empty() or rules[i].demand != :equal { return false }
+  :word(offered) = replacement.values[i] else return false
+  :word(wanted) = original.values[i] else return false
+  rules[i].stand_ins.best_chain(offered, wanted, unchecked(rules, original, replacement))
+    is not none
+}
+
 // Returns the positions of the rules that keep `replacement` from replacing `original`.
 pub fn blockers(rules: [Rule], replacement: Part, original: Part) -> List<Int> {
   require replacement.values.size == rules.size and original.values.size == rules.size
 
-  claim result == range_list(0, rules.size)
-    .filter(i => not allows(rules[i], replacement.values[i], original.values[i]))
+  claim result
+    == range_list(0, rules.size).filter(i => not accepts(rules, i, replacement, original))
 
   var found = List<Int>()
-  for i, each_rule in rules {
-    if each_rule.judge(replacement.values[i], original.values[i]).blocks { found.push(i) }
+  for i in 0..rules.size {
+    if blocks(rules, i, replacement, original) { found.push(i) }
   }
 
   found
@@ -92,16 +138,13 @@ pub fn blockers(rules: [Rule], replacement: Part, original: Part) -> List<Int> {
 pub fn unchecked(rules: [Rule], theirs: Part, ours: Part) -> List<Int> {
   require theirs.values.size == rules.size and ours.values.size == rules.size
 
-  claim result
-    == range_list(0, rules.size).filter(i => is_waived(rules[i], ours.values[i], theirs.values[i]))
+  claim result == waived_rules(rules, ours, theirs)
 
   // A rule that neither blocks nor is listed here has really been met, in whichever direction.
-  claim every i, each_rule in rules {
+  claim every i in 0..rules.size {
     if not result.has(i) {
-      allows(each_rule, ours.values[i], theirs.values[i])
-          == satisfies(each_rule, ours.values[i], theirs.values[i])
-        and allows(each_rule, theirs.values[i], ours.values[i])
-          == satisfies(each_rule, theirs.values[i], ours.values[i])
+      accepts(rules, i, ours, theirs) == is_met(rules, i, ours, theirs)
+        and accepts(rules, i, theirs, ours) == is_met(rules, i, theirs, ours)
     }
   }
 

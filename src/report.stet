@@ -68,12 +68,23 @@ fn pair_row(stock: Stock, theirs: Part, pair: Found) -> List<Text> {
   ours = stock.parts[pair.position]
   against_ours = pairing.blockers(rules, ours, theirs)
   against_theirs = pairing.blockers(rules, theirs, ours)
+  unchecked = pairing.unchecked(rules, theirs, ours)
   var details = List<Text>()
   for (side, positions) in [(Side.ours, against_ours), (Side.theirs, against_theirs)] {
     // Reasons for a direction that's far from working would bury those that someone can act on.
     if positions.size > stock.max_blockers { continue }
-    for i in positions {
-      details.push_unique(explain.explain(rules[i], ours.values[i], theirs.values[i], side))
+    (replacement, original) = if side == :ours { (ours, theirs) } else { (theirs, ours) }
+    for i, by in rules {
+      our_value = ours.values[i]
+      their_value = theirs.values[i]
+      if positions.has(i) {
+        details.push_unique(
+          explain.unmet_needs(rules, i, our_value, their_value, side, unchecked)
+            else explain.explain(by, our_value, their_value, side)
+        )
+      } else if pairing.stands_in(rules, i, replacement, original) {
+        details.push(explain.stand_in(by, our_value, their_value, side, unchecked))
+      }
     }
   }
 
@@ -83,7 +94,7 @@ fn pair_row(stock: Stock, theirs: Part, pair: Found) -> List<Text> {
     pair.relation.name,
     names(rules, against_ours),
     names(rules, against_theirs),
-    names(rules, pairing.unchecked(rules, theirs, ours)),
+    names(rules, unchecked),
     details.join(" | "),
   ]
 }

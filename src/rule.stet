@@ -1,4 +1,5 @@
-// Whether one attribute lets a part replace another.
+// Whether one attribute lets a part replace another, by its two values alone. Whether a word stands
+// in for a different one depends on the rest of the pair, so src/pairing.stet decides that.
 import ./curve { Curve, stays_under }
 import ./interval { Interval, is_inside }
 import ./number { Number, at_most }

@@ -46,7 +46,9 @@ pub type Stock {
   columns: Map<Size, Column>,
 }
   claim every part in @parts { part.values.size == @rules.size }
-  claim every i, column in @columns { column.lists(@parts, i) }
+  claim every i, column in @columns {
+    i < @rules.size and @rules[i].stand_ins.approvals.is_empty() and column.lists(@parts, i)
+  }
 
 // `position` is in `Stock.parts`.
 pub data Found { position: Size, relation: Relation }
@@ -58,7 +60,9 @@ pub fn Stock.new(rules: [Rule], take parts: List<Part>, max_blockers: Size) -> S
 
   var columns = Map<Size, Column>()
   for i, each_rule in rules {
-    if each_rule.demand is :equal | :fit_within { columns[i] = Column(parts, i) }
+    if each_rule.demand is :equal | :fit_within and each_rule.stand_ins.approvals.is_empty() {
+      columns[i] = Column(parts, i)
+    }
   }
 
   Stock { rules: copy rules, parts, max_blockers, columns }

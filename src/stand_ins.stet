@@ -14,6 +14,29 @@ pub fn Approval.is_usable(self, unchecked: [Int]) -> Bool {
   not @needs.any(need => unchecked.has(need))
 }
 
+// The approvals at these positions lead from one word to the other.
+pub spec fn is_chain(approvals: [Approval], chain: [Int], from: Str, to: Str) -> Bool {
+  chain.size > 0
+    and every a in chain { 0 <= a < approvals.size }
+    and approvals[chain[0]].word == from
+    and approvals[chain[chain.size - 1]].stands_for == to
+    and every k in 1..chain.size {
+      (before, after) = (approvals[chain[k - 1]], approvals[chain[k]])
+      before.chains and after.chains and before.stands_for == after.word
+    }
+}
+
+pub spec data Chain { positions: List<Int> }
+
+// A chain leads from one word to another, and none of its needs is unchecked.
+pub spec fn is_approved(approvals: [Approval], from: Str, to: Str, unchecked: [Int]) -> Bool {
+  from != to and any chain: Chain {
+    is_chain(approvals, chain.positions, from, to) and every a in chain.positions {
+      every need in approvals[a].needs { not unchecked.has(need) }
+    }
+  }
+}
+
 // An approval's two words, by their numbers.
 data Link { from: Size, to: Size }
 
