@@ -621,3 +621,40 @@ test "a misspelled need stops the run" with scenarios {
     }
   })
 }
+
+// Six seals of ours that differ from theirs in material, lip or pressure.
+fn compare_lips(options: Str) -> CommandResult {
+  theirs = named_columns("no,material,pressure,lip\nT1,NBR,2,single\n")
+  ours = named_columns("""
+    no,material,pressure,lip
+    K1,HNBR,2,double
+    K2,HNBR,1,double
+    K3,NBR,2,double
+    K4,HNBR,2,single
+    K5,NBR,3,single
+    K6,EPDM,2,single
+    """)
+  seal_rules = `
+    {"attribute": "material", "must": "equal", "stand_ins": [{"use": "HNBR", "for": "NBR"}]},
+    {"attribute": "pressure", "must": "meet_or_exceed", "unit": "bar"},
+    {"attribute": "lip", "must": "equal", "stand_ins": [
+      {"use": "double", "for": "single", "note": "dust lip"}]}
+    `
+  compare(theirs, ours, seal_rules, options)
+}
+
+test "within a relation, the rows with the fewest stand-ins come first" with scenarios {
+  scenarios.run(main, autostart: false, () => {
+    run = compare_lips("")
+    expect run.exit_code == 0
+    expect run.stdout == header + """
+      T1,K5,ours_replaces_theirs,,pressure,,pressure: theirs (2 bar) is below ours (3 bar)
+      T1,K3,ours_replaces_theirs,,lip,,lip: ours (double) stands in for theirs (single) [dust lip] | lip: ours is double and theirs is single
+      T1,K4,ours_replaces_theirs,,material,,material: ours (HNBR) stands in for theirs (NBR) | material: ours is HNBR and theirs is NBR
+      T1,K1,ours_replaces_theirs,,material | lip,,material: ours (HNBR) stands in for theirs (NBR) | lip: ours (double) stands in for theirs (single) [dust lip]
+      T1,K6,near_miss,material,material,,material: ours is EPDM and theirs is NBR
+      T1,K2,near_miss,pressure,material | lip,,material: ours (HNBR) stands in for theirs (NBR) | pressure: ours (1 bar) is below theirs (2 bar) | lip: ours (double) stands in for theirs (single) [dust lip]
+
+      """
+  })
+}

@@ -45,6 +45,10 @@ pub spec fn blocker_count(rules: [Rule], replacement: Part, original: Part, n: I
   range_list(0, n).count(i => not accepts(rules, i, replacement, original))
 }
 
+pub spec fn stand_in_count(rules: [Rule], replacement: Part, original: Part) -> Int {
+  range_list(0, rules.size).count(i => has_approval(rules, i, replacement, original))
+}
+
 pub spec fn relation_of(rules: [Rule], theirs: Part, ours: Part, max_blockers: Int) -> Relation? {
   opaque
 
@@ -117,6 +121,20 @@ pub fn stands_in(rules: [Rule], i: Size, replacement: Part, original: Part) -> B
   :word(wanted) = original.values[i] else return false
   rules[i].stand_ins.best_chain(offered, wanted, unchecked(rules, original, replacement))
     is not none
+}
+
+// How many of the replacement's words stand in for the original's, whatever else blocks it.
+pub fn count_stand_ins(rules: [Rule], replacement: Part, original: Part) -> Int {
+  require replacement.values.size == rules.size and original.values.size == rules.size
+
+  claim result == stand_in_count(rules, replacement, original)
+
+  var count = 0
+  for i in 0..rules.size {
+    if stands_in(rules, i, replacement, original) { count += 1 }
+  }
+
+  count
 }
 
 // Returns the positions of the rules that keep `replacement` from replacing `original`.

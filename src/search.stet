@@ -3,7 +3,7 @@
 // Catalogs repeat their sizes and materials, so each distinct value of those is judged just once
 // for each part of theirs. That rules out nearly all of our parts, and the rest are compared in
 // full.
-import ./pairing { Part, Relation, blocker_count, relation_of }
+import ./pairing { Part, Relation, blocker_count, relation_of, stand_in_count }
 import ./rule { Rule, Value, allows }
 
 // One attribute of all our parts. The part at position p has `distinct[value_at[p]]`.
@@ -50,8 +50,8 @@ pub type Stock {
     i < @rules.size and @rules[i].stand_ins.approvals.is_empty() and column.lists(@parts, i)
   }
 
-// `position` is in `Stock.parts`.
-pub data Found { position: Size, relation: Relation }
+// `position` is in `Stock.parts`, and `stand_ins` counts our words that stand in for theirs.
+pub data Found { position: Size, relation: Relation, stand_ins: Int }
 
 pub fn Stock.new(rules: [Rule], take parts: List<Part>, max_blockers: Size) -> Stock {
   require parts.all(part => part.values.size == rules.size)
@@ -68,10 +68,11 @@ pub fn Stock.new(rules: [Rule], take parts: List<Part>, max_blockers: Size) -> S
   Stock { rules: copy rules, parts, max_blockers, columns }
 }
 
-// The closest relations come first, and parts with the same one keep their catalog's order.
+// The closest relations come first, then the fewest stand-ins, and then the catalog's order
+// decides.
 spec fn Found.comes_before(self, other: Found) -> Bool {
   if @relation == other.relation {
-    @position < other.position
+    @stand_ins < other.stand_ins or (@stand_ins == other.stand_ins and @position < other.position)
   } else {
     closeness(@relation) > closeness(other.relation)
   }
@@ -91,7 +92,9 @@ pub fn Stock.find(self, theirs: Part) -> List<Found> {
 
   // Whatever is found is so, and nothing is overlooked.
   claim every pair in result {
-    pair.position < @parts.size and pair.relation == @relation_at(pair.position, theirs)
+    pair.position < @parts.size
+      and pair.relation == @relation_at(pair.position, theirs)
+      and pair.stand_ins == stand_in_count(@rules, @parts[pair.position], theirs)
   }
 
   claim every p in 0..@parts.size {
@@ -116,7 +119,9 @@ pub fn Stock.find(self, theirs: Part) -> List<Found> {
     }
 
     invariant every pair in found {
-      pair.position < position and pair.relation == @relation_at(pair.position, theirs)
+      pair.position < position
+        and pair.relation == @relation_at(pair.position, theirs)
+        and pair.stand_ins == stand_in_count(@rules, @parts[pair.position], theirs)
     }
 
     invariant every j in 0..found.size {
@@ -129,10 +134,11 @@ pub fn Stock.find(self, theirs: Part) -> List<Found> {
 
     if sure_blockers > @max_blockers { continue }
     relation = pairing.relate(@rules, theirs, @parts[position], @max_blockers) else continue
-    found.push(Found { position, relation })
+    stand_ins = pairing.count_stand_ins(@rules, @parts[position], theirs)
+    found.push(Found { position, relation, stand_ins })
   }
 
-  found.sorted_by(pair => Int(pair.relation))
+  found.sorted_by(pair => (Int(pair.relation), pair.stand_ins))
 }
 
 pub spec fn Stock.relation_at(self, position: Int, theirs: Part) -> Relation? {
