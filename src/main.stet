@@ -17,6 +17,7 @@ data Options {
   rules: cli.File,         // what a replacement has to do, in JSON
   out: cli.File?,          // save the cross-reference here, and don't print it
   max_blockers: Size = 1,  // the most attributes that may block a near miss
+  exact_words: Bool,       // let no word stand in for another, whatever the rules approve
 }
 
 Options is cli.Cli { out as "-o --out" }
@@ -47,7 +48,8 @@ fn main() -> u8 {
 }
 
 fn run(options: Options) -> Outcome {
-  rules = load(options.rules, options.out, text => rulebook.parse(text))
+  var rules = load(options.rules, options.out, text => rulebook.parse(text))
+  if options.exact_words { rulebook.drop_approvals(edit rules) }
   layouts = load(options.mapping, options.out, text => mapping.parse(text, rules))
   theirs = load(options.theirs, options.out, text => catalog.parse(text, layouts.theirs))
   ours = load(options.ours, options.out, text => catalog.parse(text, layouts.ours))

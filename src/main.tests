@@ -658,3 +658,31 @@ test "within a relation, the rows with the fewest stand-ins come first" with sce
       """
   })
 }
+
+test "--exact-words lets no word stand in" with scenarios {
+  scenarios.run(main, autostart: false, () => {
+    run = compare_lips("--exact-words")
+    expect run.exit_code == 0
+    expect run.stdout == header + """
+      T1,K5,ours_replaces_theirs,,pressure,,pressure: theirs (2 bar) is below ours (3 bar)
+      T1,K3,near_miss,lip,lip,,lip: ours is double and theirs is single
+      T1,K4,near_miss,material,material,,material: ours is HNBR and theirs is NBR
+      T1,K6,near_miss,material,material,,material: ours is EPDM and theirs is NBR
+
+      """
+  })
+}
+
+test "a bad approval stops the run, even with --exact-words" with scenarios {
+  material_rule = `
+    {"attribute": "material", "must": "equal", "stand_ins": [
+      {"use": "HNBR", "for": "NBR"}, {"use": "HNBR", "for": "NBR", "note": "costs more"}]}
+    `
+  (theirs, ours) = (named_columns("no,material\nT1,NBR\n"), named_columns("no,material\nK1,NBR\n"))
+  scenarios.run(main, autostart: false, () => {
+    expect compare(theirs, ours, material_rule, "--exact-words") == CommandResult {
+      exit_code: 2,
+      stderr: `crossref: r.json: seal: material: "HNBR" for "NBR": it's approved twice` + "\n",
+    }
+  })
+}

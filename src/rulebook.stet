@@ -50,6 +50,12 @@ pub fn parse(text: Str) -> Rulebook {
   rulebook
 }
 
+pub fn drop_approvals(edit rulebook: Rulebook) {
+  for _, edit rules in rulebook {
+    for edit each_rule in rules { each_rule.stand_ins = StandIns([]) }
+  }
+}
+
 fn family_rules(entries: [Entry]) -> List<Rule> {
   // With no required rule, two blank rows would be equivalent.
   claim if succeeds { result.any(each_rule => each_rule.is_required) }
