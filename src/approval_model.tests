@@ -4,8 +4,10 @@ pub type Word = Int where 0 <= it <= 4
 pub type Need = Int where 0 <= it <= 3
 pub type Needs = List<Need> where it.size <= 2
 
+pub type Note = noisy | stiff
+
 // Three in four of these chain, so that long chains are drawn.
-pub data Drawn { word: Word, stands_for: Word, is_alone: [Bool; 2], needs: Needs }
+pub data Drawn { word: Word, stands_for: Word, is_alone: [Bool; 2], needs: Needs, note: Note? }
 
 pub fn Drawn.chains(self) -> Bool { @is_alone != [true, true] }
 

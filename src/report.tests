@@ -1,6 +1,7 @@
 // Compares the whole report with a plain model of the spec, which uses whole numbers and tries each
 // size and each degree. The rules, the mapping and both catalogs are written out as text, with
 // their catalog in one set of units and °F, and ours in another and °C.
+import ./approval_model { Drawn }
 import ./catalog
 import ./mapping
 import ./rulebook
@@ -53,6 +54,7 @@ data Check {
   measure: Measure = :length,
   theirs: Setting = :plain,
   ours: Setting = :plain,
+  approvals: List<Drawn> = [],
 }
 
 type Checks = List<Check> where 1 <= it.size <= 4 and not it[0].is_optional
@@ -70,6 +72,14 @@ fn Check.setting(self, side: Side) -> Setting {
   } else {
     setting
   }
+}
+
+// The approvals for attribute `i`, without what a rules file would be refused for.
+fn approvals_of(checks: [Check], i: Int) -> List<Drawn> {
+  if checks[i].must != :be_the_same_word { return [] }
+  approval_model.without_repeats(checks[i].approvals).map(approval => {
+    Drawn { ..approval, needs: approval.needs.filter(need => need != i and need < checks.size) }
+  })
 }
 
 // The attributes' positions, in the order of the family's rules.
@@ -172,7 +182,7 @@ fn is_rated_as_well(check: Check, replacement: Meaning, original: Meaning) -> Bo
   check.at() is none and sign * offered.0 >= sign * needed.0 and sign * offered.1 >= sign * needed.1
 }
 
-type Outcome = passes | blocks | is_skipped
+type Outcome = passes | blocks | is_skipped | stands_in
 
 fn outcome_of(check: Check, replacement: Meaning, original: Meaning) -> Outcome {
   if replacement == :unreadable or original == :unreadable { return :blocks }
@@ -200,6 +210,50 @@ fn model_parts(rows: [Row], checks: [Check], side: Side) -> List<ModelPart> {
   })
 }
 
+fn skipped_attributes(checks: [Check], a: ModelPart, b: ModelPart) -> List<Int> {
+  a.family.rule_order(checks)
+    .filter(i => outcome_of(checks[i], a.meanings[i], b.meanings[i]) == :is_skipped)
+}
+
+fn chain_for(
+  checks: [Check],
+  i: Int,
+  replacement: ModelPart,
+  original: ModelPart,
+  skipped: [Int],
+) -> List<Drawn>? {
+  (:word(from), :word(to)) = (replacement.meanings[i], original.meanings[i]) else return none
+  listed = approvals_of(checks, i)
+  (try approval_model.best_chain(listed, from, to, skipped)).map(a => listed[a])
+}
+
+fn outcome_for(checks: [Check], i: Int, replacement: ModelPart, original: ModelPart) -> Outcome {
+  skipped = skipped_attributes(checks, replacement, original)
+  if chain_for(checks, i, replacement, original, skipped) is not none { return :stands_in }
+  outcome_of(checks[i], replacement.meanings[i], original.meanings[i])
+}
+
+// What the details say of one direction: all that's said of a chain, and other blockers' names.
+fn model_details(checks: [Check], their: ModelPart, our: ModelPart, side: Side) -> List<Text> {
+  (replacement, original) = if side == :ours { (our, their) } else { (their, our) }
+  skipped = skipped_attributes(checks, our, their)
+  our.family.rule_order(checks).filter_map(i => {
+    outcome = outcome_for(checks, i, replacement, original)
+    if outcome is :passes | :is_skipped { return none }
+    ruled_out = if outcome == :stands_in { skipped } else { [] }
+    chain = chain_for(checks, i, replacement, original, ruled_out) else return "a{i}"
+    subject = "a{i}: {side.name} (w{chain[0].word})"
+    object = "{if side == :ours { "theirs" } else { "ours" }} (w{chain[chain.size - 1].stands_for})"
+    if outcome == :stands_in {
+      notes = Set.of(chain.filter_map(approval => approval.note)).keys()
+      return "{subject} stands in for {object}{notes.map(note => " [{note.name}]").join("")}"
+    }
+
+    lacking = skipped.filter(need => chain.flat_map(approval => approval.needs).any(n => n == need))
+    "{subject} can't stand in for {object} without {lacking.map(need => "a{need}").join(" and ")}"
+  })
+}
+
 fn names_with(
   wanted: Outcome,
   checks: [Check],
@@ -207,7 +261,7 @@ fn names_with(
   original: ModelPart,
 ) -> List<Text> {
   original.family.rule_order(checks)
-    .filter(i => outcome_of(checks[i], replacement.meanings[i], original.meanings[i]) == wanted)
+    .filter(i => outcome_for(checks, i, replacement, original) == wanted)
     .map(i => "a{i}")
 }
 
@@ -215,7 +269,7 @@ const relations: List<Text> = [
   "equivalent", "ours_replaces_theirs", "theirs_replaces_ours", "near_miss",
 ]
 
-// A pair's row from its relation on, with just the attributes' names for its details.
+// A pair's row from its relation on.
 fn model_pair(checks: [Check], their: ModelPart, our: ModelPart, limit: Int) -> List<Text>? {
   if our.family != their.family or our.family == :belt { return none }
   forward = names_with(:blocks, checks, our, their)
@@ -228,8 +282,10 @@ fn model_pair(checks: [Check], their: ModelPart, our: ModelPart, limit: Int) -> 
     else => return none
   }
 
-  explained =
-    [forward, backward].flat_map(blockers => if blockers.size <= limit { blockers } else { [] })
+  explained = [(Side.ours, forward), (Side.theirs, backward)].flat_map(((side, blockers)) => {
+    if blockers.size <= limit { model_details(checks, their, our, side) } else { [] }
+  })
+
   skipped = names_with(:is_skipped, checks, our, their)
   [
     relation,
@@ -256,11 +312,14 @@ fn model_results(checks: [Check], their_rows: [Row], our_rows: [Row], limit: Int
   for t, their in theirs {
     pairs = ours.map(our => model_pair(checks, their, our, limit))
     var listed = List<Text>()
+    stand_ins = ours.map(our => names_with(:stands_in, checks, our, their).size)
     for relation in relations {
-      for o, pair in pairs {
-        if pair is some(cells) and cells[0] == relation {
-          rows.push("T{t},O{o},{cells.join(",")}")
-          listed.push(relation)
+      for count in 0..=checks.size {
+        for o, pair in pairs {
+          if pair is some(cells) and cells[0] == relation and stand_ins[o] == count {
+            rows.push("T{t},O{o},{cells.join(",")}")
+            listed.push(relation)
+          }
         }
       }
     }
@@ -328,11 +387,18 @@ fn catalog_text(rows: [Row], checks: [Check], side: Side) -> Text {
 // JSON is written here with single quotes and angle brackets, which need no escapes.
 fn json_of(text: Str) -> Text { text.replace("'", "\"").replace("<", "\{").replace(">", "}") }
 
+fn approval_text(approval: Drawn) -> Text {
+  needs = approval.needs.map(need => "'a{need}'").join(", ")
+  note = approval.note.map(note => ", 'note': '{note.name}'") else ""
+  "<'use': 'w{approval.word}', 'for': 'w{approval.stands_for}', 'chains': {approval.chains()}, "
+    + "'needs': [{needs}]{note}>"
+}
+
 fn rules_text(checks: [Check], family: Family) -> Text {
   entries = family.rule_order(checks).map(i => {
     check = checks[i]
     demand = if check.must == :be_the_same_word {
-      "'equal'"
+      "'equal', 'stand_ins': [{approvals_of(checks, i).map(approval_text).join(", ")}]"
     } else {
       "'{check.must.name}', 'unit': '{check.measure.rule_unit}'"
     }
@@ -363,8 +429,16 @@ fn layout_text(checks: [Check], side: Side) -> Text {
   "'{side.name}': <'part': 'part', 'family': <'column': 'family'>, 'attributes': <{entries.join(", ")}>>"
 }
 
-fn real_results(checks: [Check], their_rows: [Row], our_rows: [Row], limit: Size) -> Results {
-  rules = rulebook.parse(json_of("<{rules_text(checks, :seal)}, {rules_text(checks, :bearing)}>"))
+fn real_results(
+  checks: [Check],
+  their_rows: [Row],
+  our_rows: [Row],
+  limit: Size,
+  exact_words: Bool = false,
+) -> Results {
+  var rules =
+    rulebook.parse(json_of("<{rules_text(checks, :seal)}, {rules_text(checks, :bearing)}>"))
+  if exact_words { rulebook.drop_approvals(edit rules) }
   layouts =
     mapping.parse(json_of("<{layout_text(checks, :theirs)}, {layout_text(checks, :ours)}>"), rules)
   theirs = catalog.parse(catalog_text(their_rows, checks, :theirs), layouts.theirs)
@@ -373,7 +447,10 @@ fn real_results(checks: [Check], their_rows: [Row], our_rows: [Row], limit: Size
   var written = List<u8>()
   summary = write(rules, theirs.parts, ours.parts, limit, bytes => written.extend(bytes))
   rows = csv.rows(written.utf8_lossy(), ',')[1..].map(row => {
-    explained = row[6].split_text(" | ").map(reason => reason.cut(':').0)
+    explained = row[6].split_text(" | ").map(reason => {
+      if reason.contains(" in for ") { reason } else { reason.cut(':').0 }
+    })
+
     "{row[..6].join(",")},{Set.of(explained).keys().join(" ")}"
   })
 
@@ -391,6 +468,43 @@ test "the report matches the model" (
   // Copies of their parts make sure that there are equivalents.
   ours = extra + theirs.first_items(3)
   expect real_results(checks, theirs, ours, limit) == model_results(checks, theirs, ours, limit)
+}
+
+// Two words, with approvals that may need each other, a rating and a size. All but the first word
+// may be optional.
+fn checks_with(approvals: [List<Drawn>; 2], is_required: [Bool; 3]) -> List<Check> {
+  [
+    Check { must: :be_the_same_word, approvals: approvals[0] },
+    Check { must: :meet_or_exceed, is_optional: not is_required[0] },
+    Check { must: :be_the_same_word, is_optional: not is_required[1], approvals: approvals[1] },
+    Check { must: :equal, is_optional: not is_required[2] },
+  ]
+}
+
+// With so few kinds of cell, most pairs are near enough to be listed.
+data PlainRow { words: [Step; 2], has_second_word: Bool, amounts: [Step?; 2], garbled: u8 }
+
+fn PlainRow.to_row(self, family: Family) -> Row {
+  amounts = @amounts.map(step => step.map(n => Cell.amount(n / 2)) else :blank)
+  second_word: Cell = if @has_second_word { :amount(@words[1]) } else { :blank }
+  rating = if @garbled % 8 == 7 { :garbled } else { amounts[0] }
+  Row { family, cells: [:amount(@words[0]), rating, second_word, amounts[1]] }
+}
+
+test "a report with stand-ins matches the model, and one with exact words has none" (
+  approvals: [[Drawn; 10]; 2],
+  is_required: [Bool; 3],
+  their_rows: [PlainRow; 4],
+  our_rows: [PlainRow; 8],
+  limit: Limit,
+) {
+  family = each(Family.seal, Family.bearing)
+  checks = checks_with([copy approvals[0][..], copy approvals[1][..]], is_required)
+  theirs = their_rows.map(row => row.to_row(family))
+  ours = our_rows.map(row => row.to_row(family))
+  expect real_results(checks, theirs, ours, limit) == model_results(checks, theirs, ours, limit)
+  expect real_results(checks, theirs, ours, limit, exact_words: true)
+    == model_results(checks_with([[], []], is_required), theirs, ours, limit)
 }
 
 fn sample_cells() -> List<Cell> {
