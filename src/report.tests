@@ -1,7 +1,9 @@
 // Compares the whole report with a plain model of the spec, which uses whole numbers and tries each
 // size and each degree. The rules, the mapping and both catalogs are written out as text, with
 // their catalog in one set of units and °F, and ours in another and °C.
-import ./approval_model { Drawn }
+import arrays
+import random { Rng }
+import ./approval_model { Drawn, Need, Note }
 import ./catalog
 import ./mapping
 import ./rulebook
@@ -470,41 +472,49 @@ test "the report matches the model" (
   expect real_results(checks, theirs, ours, limit) == model_results(checks, theirs, ours, limit)
 }
 
-// Two words, with approvals that may need each other, a rating and a size. All but the first word
-// may be optional.
-fn checks_with(approvals: [List<Drawn>; 2], is_required: [Bool; 3]) -> List<Check> {
-  [
-    Check { must: :be_the_same_word, approvals: approvals[0] },
-    Check { must: :meet_or_exceed, is_optional: not is_required[0] },
-    Check { must: :be_the_same_word, is_optional: not is_required[1], approvals: approvals[1] },
-    Check { must: :equal, is_optional: not is_required[2] },
-  ]
+// Generated values lean toward the ends of their ranges, and seldom make a detour round a need. So
+// what follows is drawn evenly from a seed, with so few kinds of cell that most pairs are near.
+fn draw_approvals(edit rng: Rng) -> List<Drawn> {
+  List.filled_by(rng.below(16), _ => Drawn {
+    word: rng.below(5),
+    stands_for: rng.below(5),
+    is_alone: [rng.below(2) == 0, rng.below(2) == 0],
+    needs: List.filled_by(rng.below(3), _ => Need(rng.below(4))),
+    note: Note.all.get(rng.below(3)),
+  })
 }
 
-// With so few kinds of cell, most pairs are near enough to be listed.
-data PlainRow { words: [Step; 2], has_second_word: Bool, amounts: [Step?; 2], garbled: u8 }
+// Two words, whose approvals may need each other, a rating and a size.
+fn draw_checks(edit rng: Rng) -> List<Check> {
+  musts: List<Must> = [:be_the_same_word, :meet_or_exceed, :be_the_same_word, :equal]
+  List.filled_by(4, i => Check {
+    must: musts[i],
+    is_optional: i > 0 and rng.below(4) > 0,
+    approvals: draw_approvals(edit rng),
+  })
+}
 
-fn PlainRow.to_row(self, family: Family) -> Row {
-  amounts = @amounts.map(step => step.map(n => Cell.amount(n / 2)) else :blank)
-  second_word: Cell = if @has_second_word { :amount(@words[1]) } else { :blank }
-  rating = if @garbled % 8 == 7 { :garbled } else { amounts[0] }
-  Row { family, cells: [:amount(@words[0]), rating, second_word, amounts[1]] }
+fn draw_row(edit rng: Rng, family: Family) -> Row {
+  words: List<Cell> = [:amount(0), :amount(1), :amount(2), :amount(2), :blank]
+  amounts: List<Cell> = [:amount(0), :amount(0), :amount(0), :amount(1), :blank, :blank, :garbled]
+  cells = arrays.map([words, amounts, words, amounts], kinds => kinds[rng.below(kinds.size)])
+  Row { family, cells }
 }
 
 test "a report with stand-ins matches the model, and one with exact words has none" (
-  approvals: [[Drawn; 10]; 2],
-  is_required: [Bool; 3],
-  their_rows: [PlainRow; 4],
-  our_rows: [PlainRow; 8],
+  seed: u64,
   limit: Limit,
 ) {
+  var rng = random.new(seed)
   family = each(Family.seal, Family.bearing)
-  checks = checks_with([copy approvals[0][..], copy approvals[1][..]], is_required)
-  theirs = their_rows.map(row => row.to_row(family))
-  ours = our_rows.map(row => row.to_row(family))
+  checks = draw_checks(edit rng)
+  theirs = List.filled_by(6, _ => draw_row(edit rng, family))
+  ours = List.filled_by(12, _ => draw_row(edit rng, family))
   expect real_results(checks, theirs, ours, limit) == model_results(checks, theirs, ours, limit)
+
+  unapproved = checks.map(check => Check { ..check, approvals: [] })
   expect real_results(checks, theirs, ours, limit, exact_words: true)
-    == model_results(checks_with([[], []], is_required), theirs, ours, limit)
+    == model_results(unapproved, theirs, ours, limit)
 }
 
 fn sample_cells() -> List<Cell> {
