@@ -44,7 +44,7 @@ pub fn stand_in(by: Rule, ours: Value, theirs: Value, side: Side, unchecked: [In
   var notes = Set<Text>()
   var text = "{by.attribute}: {side.name} ({offered}) stands in for {side.other().name} ({wanted})"
   for a in chain {
-    note = by.stand_ins.approvals[a].note else continue
+    note = by.stand_ins.approvals()[a].note else continue
     if notes.add(note) { text.add(" [{note}]") }
   }
 
@@ -65,7 +65,7 @@ pub fn unmet_needs(
   (offered, wanted) = try words_of(ours, theirs, side)
   chain = try by.stand_ins.best_chain(offered, wanted, [])
   lacking = unchecked
-    .filter(need => chain.any(a => by.stand_ins.approvals[a].needs.has(need)))
+    .filter(need => chain.any(a => by.stand_ins.approvals()[a].needs.has(need)))
     .map(need => rules[need].attribute)
   "{by.attribute}: {side.name} ({offered}) can't stand in for {side.other().name} ({wanted}) "
     + "without {lacking.join(" and ")}"

@@ -18,7 +18,7 @@ pub spec fn has_approval(rules: [Rule], i: Int, replacement: Part, original: Par
     and replacement.values[i] is :word(offered)
     and original.values[i] is :word(wanted)
     and is_approved(
-      rules[i].stand_ins.approvals,
+      rules[i].stand_ins.approvals(),
       offered,
       wanted,
       waived_rules(rules, replacement, original),
@@ -116,11 +116,10 @@ pub fn stands_in(rules: [Rule], i: Size, replacement: Part, original: Part) -> B
 
   claim result == has_approval(rules, i, replacement, original)
 
-  if rules[i].stand_ins.approvals.is_empty() or rules[i].demand != :equal { return false }
+  if rules[i].stand_ins.approvals().is_empty() or rules[i].demand != :equal { return false }
   :word(offered) = replacement.values[i] else return false
   :word(wanted) = original.values[i] else return false
-  rules[i].stand_ins.best_chain(offered, wanted, unchecked(rules, original, replacement))
-    is not none
+  rules[i].stand_ins.approves(offered, wanted, unchecked(rules, original, replacement))
 }
 
 // How many of the replacement's words stand in for the original's, whatever else blocks it.
@@ -168,10 +167,7 @@ pub fn unchecked(rules: [Rule], theirs: Part, ours: Part) -> List<Int> {
 
   var found = List<Int>()
   for i, each_rule in rules {
-    if not each_rule.is_required
-        and each_rule.judge(ours.values[i], theirs.values[i]) == :unchecked {
-      found.push(i)
-    }
+    if each_rule.is_unchecked(ours.values[i], theirs.values[i]) { found.push(i) }
   }
 
   found

@@ -109,6 +109,13 @@ pub fn Rule.judge(self, replacement: Value, original: Value) -> Verdict {
   }
 }
 
+// Says whether `judge` would skip the rule, without comparing the values.
+pub fn Rule.is_unchecked(self, a: Value, b: Value) -> Bool {
+  claim result == is_waived(self, a, b)
+
+  not @is_required and (a is :missing or b is :missing) and @judge(a, b) == :unchecked
+}
+
 pub fn are_equal(a: Value, b: Value) -> Bool {
   if a is :word(x) and b is :word(y) { return x == y }
   a.is_amount() and b.is_amount() and a.low().is_same_as(b.low()) and a.high().is_same_as(b.high())

@@ -86,6 +86,7 @@ fn Entry.to_rule(self, family: [Entry]) -> Rule {
     fail Invalid { message: `"at" is only for meet_or_exceed and not_exceed` }
   }
 
+  optional = List.filled_by(family.size, i => i).filter(i => not family[i].required)
   Rule {
     attribute: @attribute,
     demand: @demand,
@@ -94,7 +95,7 @@ fn Entry.to_rule(self, family: [Entry]) -> Rule {
     service_temperatures: @at.map(
       text => invalid.reading(text, () => notation.read_temperatures(text))
     ),
-    stand_ins: StandIns(@approvals(family)),
+    stand_ins: StandIns(@approvals(family), optional),
   }
 }
 

@@ -56,7 +56,7 @@ test "an approval is read with its needs, which may come later in the family" {
     {"use": "a", "for": "b"},
     {"use": "b", "for": "a", "chains": true, "needs": ["speed"], "note": "stiffer"}
     `
-  expect parse(`{"seal": [` + lip_rules(listed) + "]}")["seal"][0].stand_ins.approvals == [
+  expect parse(`{"seal": [` + lip_rules(listed) + "]}")["seal"][0].stand_ins.approvals() == [
     Approval { word: "a", stands_for: "b", chains: false, needs: [], note: none },
     Approval { word: "b", stands_for: "a", chains: true, needs: [1], note: "stiffer" },
   ]

@@ -47,7 +47,7 @@ pub type Stock {
 }
   claim every part in @parts { part.values.size == @rules.size }
   claim every i, column in @columns {
-    i < @rules.size and @rules[i].stand_ins.approvals.is_empty() and column.lists(@parts, i)
+    i < @rules.size and @rules[i].stand_ins.approvals().is_empty() and column.lists(@parts, i)
   }
 
 // `position` is in `Stock.parts`, and `stand_ins` counts our words that stand in for theirs.
@@ -60,7 +60,7 @@ pub fn Stock.new(rules: [Rule], take parts: List<Part>, max_blockers: Size) -> S
 
   var columns = Map<Size, Column>()
   for i, each_rule in rules {
-    if each_rule.demand is :equal | :fit_within and each_rule.stand_ins.approvals.is_empty() {
+    if each_rule.demand is :equal | :fit_within and each_rule.stand_ins.approvals().is_empty() {
       columns[i] = Column(parts, i)
     }
   }

@@ -43,19 +43,33 @@ test "the best chain is the one found by trying them all" (
   drawn: List<Drawn>,
   unchecked: List<Need>,
 ) {
+  // No search is saved for the last of the four needs.
   listed = approval_model.without_repeats(drawn)
-  words = StandIns(listed.map(approval => Approval {
-    word: "w{approval.word}",
-    stands_for: "w{approval.stands_for}",
-    chains: approval.chains(),
-    needs: approval.needs.map(need => Int(need)),
-  }))
+  words = StandIns(
+    listed.map(approval => Approval {
+      word: "w{approval.word}",
+      stands_for: "w{approval.stands_for}",
+      chains: approval.chains(),
+      needs: approval.needs.map(need => Int(need)),
+    }),
+    optional: [0, 1, 2],
+  )
 
   skipped = unchecked.first_items(2).map(need => Int(need))
   for from in 0..5 {
     for to in 0..5 {
-      expect words.best_chain("w{from}", "w{to}", skipped)
-        == approval_model.best_chain(listed, from, to, skipped)
+      best = approval_model.best_chain(listed, from, to, skipped)
+      expect words.best_chain("w{from}", "w{to}", skipped) == best
+      expect words.approves("w{from}", "w{to}", skipped) == (best is not none)
     }
+  }
+}
+
+test "only so many searches are saved, however many needs there are" {
+  needs = List.filled_by(100, i => i)
+  ring = StandIns(needs.map(i => chained("w{i}", "w{(i + 1) % 100}", [i])), optional: needs)
+  expect ring.searches.size == max_saved_arrivals / (100 * 100)
+  for need in needs {
+    expect ring.approves("w10", "w90", [need]) == not (10 <= need < 90)
   }
 }
