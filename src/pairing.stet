@@ -105,7 +105,7 @@ fn count_blockers(rules: [Rule], replacement: Part, original: Part, limit: Size)
   count
 }
 
-fn blocks(rules: [Rule], i: Size, replacement: Part, original: Part) -> Bool {
+pub fn blocks(rules: [Rule], i: Size, replacement: Part, original: Part) -> Bool {
   rules[i].judge(replacement.values[i], original.values[i]).blocks
     and not stands_in(rules, i, replacement, original)
 }

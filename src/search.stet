@@ -1,8 +1,10 @@
 // Finds the parts of ours that are worth listing beside one of theirs.
 //
 // Catalogs repeat their sizes and materials, so each distinct value of those is judged just once
-// for each part of theirs. That rules out nearly all of our parts, and the rest are compared in
-// full.
+// for each part of theirs. That rules out nearly all of our parts. A rule with approvals takes
+// longer to judge, so it's only tried on those that are left, once for each group of parts that are
+// alike to it. The rest are compared in full.
+import ./groups { Groups }
 import ./pairing { Part, Relation, blocker_count, relation_of, stand_in_count }
 import ./rule { Rule, Value, allows }
 
@@ -44,6 +46,7 @@ pub type Stock {
   pub readonly parts: List<Part>,
   pub readonly max_blockers: Size,
   columns: Map<Size, Column>,
+  groups: List<Groups?>,  // for each rule, if it has approvals
 }
   claim every part in @parts { part.values.size == @rules.size }
   claim every i, column in @columns {
@@ -65,7 +68,11 @@ pub fn Stock.new(rules: [Rule], take parts: List<Part>, max_blockers: Size) -> S
     }
   }
 
-  Stock { rules: copy rules, parts, max_blockers, columns }
+  groups = List.filled_by(rules.size, i => {
+    if rules[i].stand_ins.approvals().is_empty() { none } else { Groups(rules, i, parts) }
+  })
+
+  Stock { rules: copy rules, parts, max_blockers, columns, groups }
 }
 
 // The closest relations come first, then the fewest stand-ins, and then the catalog's order
@@ -111,6 +118,8 @@ pub fn Stock.find(self, theirs: Part) -> List<Found> {
   }
 
   var found = List<Found>()
+  var judged: Judged =
+    @groups.map(groups => List<Blocked?>.filled(groups?.examples.size else 0, none))
   for position, sure_blockers in @count_sure_blockers(theirs) {
     invariant every p in 0..position {
       if @relation_at(p, theirs) is not none {
@@ -133,6 +142,7 @@ pub fn Stock.find(self, theirs: Part) -> List<Found> {
     }
 
     if sure_blockers > @max_blockers { continue }
+    if @words_rule_out(edit judged, position, theirs, @max_blockers - sure_blockers) { continue }
     relation = pairing.relate(@rules, theirs, @parts[position], @max_blockers) else continue
     stand_ins = pairing.count_stand_ins(@rules, @parts[position], theirs)
     found.push(Found { position, relation, stand_ins })
@@ -181,5 +191,42 @@ fn add_blockers(edit counts: List<Int>, column: Column, by: Rule, theirs: Value)
     column.distinct.map(ours => by.judge(ours, theirs).blocks and by.judge(theirs, ours).blocks)
   for p in 0..counts.size {
     counts[p] += if blocks[column.value_at[p]] { 1 } else { 0 }
+  }
+}
+
+// Whether one rule keeps our part from replacing theirs, and the reverse.
+data Blocked { ours: Bool, theirs: Bool }
+
+// For each rule, what's known so far of each of its groups, beside one part of theirs.
+type Judged = List<List<Blocked?>>
+
+// Whether more than `limit` of the rules with approvals block each direction, for our part at
+// `position`. An approval often works one way only, so the directions are counted apart.
+fn Stock.words_rule_out(
+  self,
+  edit judged: Judged,
+  position: Size,
+  theirs: Part,
+  limit: Int,
+) -> Bool {
+  var against_ours = 0, against_theirs = 0
+  for i, maybe_groups in @groups {
+    groups = maybe_groups else continue
+    group = groups.group_at[position]
+    edit known = judged[i][group]
+    blocked = known else @judge_both_ways(i, groups.examples[group], theirs)
+    known = blocked
+    against_ours += if blocked.ours { 1 } else { 0 }
+    against_theirs += if blocked.theirs { 1 } else { 0 }
+    if min(against_ours, against_theirs) > limit { return true }
+  }
+
+  false
+}
+
+fn Stock.judge_both_ways(self, i: Size, position: Size, theirs: Part) -> Blocked {
+  Blocked {
+    ours: pairing.blocks(@rules, i, @parts[position], theirs),
+    theirs: pairing.blocks(@rules, i, theirs, @parts[position]),
   }
 }
