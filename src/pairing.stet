@@ -1,12 +1,17 @@
 // How two parts relate, once every rule has been applied in both directions.
 import ./fraction { Fraction }
 import ./rule { Rule, Value, allows, is_waived, satisfies }
-import ./stand_ins { is_approved }
+import ./stand_ins { Chain, is_approved, is_usable_chain }
 
 // A part has a value for each of its family's rules, in the rules' order.
 pub data Part { number: Text, family: Text, values: List<Value> }
 
 pub type Relation = equivalent | ours_replaces_theirs | theirs_replaces_ours | near_miss
+
+// There's a rule at `i`, and both parts are laid out for these rules.
+spec fn has_values(rules: [Rule], i: Int, a: Part, b: Part) -> Bool {
+  0 <= i < rules.size and a.values.size == rules.size and b.values.size == rules.size
+}
 
 pub spec fn waived_rules(rules: [Rule], a: Part, b: Part) -> [Int] {
   range_list(0, rules.size).filter(i => is_waived(rules[i], a.values[i], b.values[i]))
@@ -14,7 +19,8 @@ pub spec fn waived_rules(rules: [Rule], a: Part, b: Part) -> [Int] {
 
 // Under rule `i`, a usable chain of approvals leads from the replacement's word to the original's.
 pub spec fn has_approval(rules: [Rule], i: Int, replacement: Part, original: Part) -> Bool {
-  rules[i].demand == :equal
+  has_values(rules, i, replacement, original)
+    and rules[i].demand == :equal
     and replacement.values[i] is :word(offered)
     and original.values[i] is :word(wanted)
     and is_approved(
@@ -32,8 +38,9 @@ spec fn is_met(rules: [Rule], i: Int, replacement: Part, original: Part) -> Bool
 }
 
 pub spec fn accepts(rules: [Rule], i: Int, replacement: Part, original: Part) -> Bool {
-  allows(rules[i], replacement.values[i], original.values[i])
-    or has_approval(rules, i, replacement, original)
+  has_values(rules, i, replacement, original)
+    and (allows(rules[i], replacement.values[i], original.values[i])
+      or has_approval(rules, i, replacement, original))
 }
 
 pub spec fn can_replace(rules: [Rule], replacement: Part, original: Part) -> Bool {
@@ -106,6 +113,10 @@ fn count_blockers(rules: [Rule], replacement: Part, original: Part, limit: Size)
 }
 
 pub fn blocks(rules: [Rule], i: Size, replacement: Part, original: Part) -> Bool {
+  require replacement.values.size == rules.size and original.values.size == rules.size
+
+  claim result == not accepts(rules, i, replacement, original)
+
   rules[i].judge(replacement.values[i], original.values[i]).blocks
     and not stands_in(rules, i, replacement, original)
 }
@@ -205,4 +216,67 @@ pub proof fn an_offer_is_safe(
           }
       }
   }
+}
+
+// All that the chain's approvals need was there to compare in both parts, and passed.
+spec fn has_passed_needs(
+  rules: [Rule],
+  i: Int,
+  chain: [Int],
+  replacement: Part,
+  original: Part,
+) -> Bool {
+  every a in chain {
+    every need in 0..rules.size {
+      if rules[i].stand_ins.approvals()[a].needs.has(need) {
+        replacement.values[need] is not (:missing | :unreadable)
+          and original.values[need] is not (:missing | :unreadable)
+          and is_met(rules, need, replacement, original)
+      }
+    }
+  }
+}
+
+// Nor does a customer get another word than the one they asked for, unless approvals lead from it
+// to theirs, and nothing that those need was taken on trust.
+pub proof fn another_word_is_safe(rules: [Rule], replacement: Part, original: Part, i: Size) {
+  require replacement.values.size == rules.size and original.values.size == rules.size
+  require i < rules.size and can_replace(rules, replacement, original)
+
+  spec approvals = rules[i].stand_ins.approvals()
+  claim if replacement.values[i] is :word(offered) and original.values[i] is :word(wanted) {
+    offered == wanted or any chain: Chain {
+      is_usable_chain(approvals, chain.positions, offered, wanted, [])
+        and has_passed_needs(rules, i, chain.positions, replacement, original)
+    }
+  }
+
+  :word(offered) = replacement.values[i] else return
+  :word(wanted) = original.values[i] else return
+  if offered == wanted { return }
+  skipped = waived_rules(rules, replacement, original)
+  prove accepts(rules, i, replacement, original)
+  prove is_approved(approvals, offered, wanted, skipped)
+  prove every need in 0..rules.size {
+    if not skipped.has(need) {
+      replacement.values[need] is not (:missing | :unreadable)
+        and original.values[need] is not (:missing | :unreadable)
+        and is_met(rules, need, replacement, original)
+    }
+  }
+
+  prove every chain: Chain {
+    if is_usable_chain(approvals, chain.positions, offered, wanted, skipped) {
+      is_usable_chain(approvals, chain.positions, offered, wanted, [])
+        and has_passed_needs(rules, i, chain.positions, replacement, original)
+    }
+  }
+}
+
+// A rule with no approvals goes by its two values alone.
+pub proof fn only_approvals_stand_in(rules: [Rule], i: Size, replacement: Part, original: Part) {
+  require replacement.values.size == rules.size and original.values.size == rules.size
+  require i < rules.size and rules[i].stand_ins.approvals().is_empty()
+
+  claim not has_approval(rules, i, replacement, original)
 }

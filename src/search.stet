@@ -4,8 +4,8 @@
 // for each part of theirs. That rules out nearly all of our parts. A rule with approvals takes
 // longer to judge, so it's only tried on those that are left, once for each group of parts that are
 // alike to it. The rest are compared in full.
-import ./groups { Groups }
-import ./pairing { Part, Relation, blocker_count, relation_of, stand_in_count }
+import ./groups { Groups, alike_fare_alike }
+import ./pairing { Part, Relation, accepts, blocker_count, relation_of, stand_in_count }
 import ./rule { Rule, Value, allows }
 
 // One attribute of all our parts. The part at position p has `distinct[value_at[p]]`.
@@ -51,6 +51,9 @@ pub type Stock {
   claim every part in @parts { part.values.size == @rules.size }
   claim every i, column in @columns {
     i < @rules.size and @rules[i].stand_ins.approvals().is_empty() and column.lists(@parts, i)
+  }
+  claim @groups.size == @rules.size and every i, maybe_groups in @groups {
+    if maybe_groups is some(groups) { not @columns.has(i) and groups.sorts(@rules, i, @parts) }
   }
 
 // `position` is in `Stock.parts`, and `stand_ins` counts our words that stand in for theirs.
@@ -137,9 +140,11 @@ pub fn Stock.find(self, theirs: Part) -> List<Found> {
       every i in 0..j { found[i].position < found[j].position }
     }
 
-    prove if sure_blockers > @max_blockers { @relation_at(position, theirs) is none } by {
-      pairing.too_far_to_list(@rules, theirs, @parts[position], @max_blockers)
-    }
+    invariant @is_known_rightly(judged, theirs)
+
+    proof pairing.too_far_to_list(@rules, theirs, @parts[position], @max_blockers)
+    proof counts_add_up(self, @parts[position], theirs, @rules.size)
+    proof counts_add_up(self, theirs, @parts[position], @rules.size)
 
     if sure_blockers > @max_blockers { continue }
     if @words_rule_out(edit judged, position, theirs, @max_blockers - sure_blockers) { continue }
@@ -166,6 +171,14 @@ fn Stock.count_sure_blockers(self, theirs: Part) -> List<Int> {
     invariant @are_lower_bounds(counts, theirs, i)
 
     column = @columns.get(i) else continue
+    prove every ours in @parts {
+      not pairing.has_approval(@rules, i, ours, theirs)
+        and not pairing.has_approval(@rules, i, theirs, ours)
+    } by {
+      pairing.only_approvals_stand_in(@rules, i, ours, theirs)
+      pairing.only_approvals_stand_in(@rules, i, theirs, ours)
+    }
+
     add_blockers(edit counts, column, each_rule, theirs.values[i])
   }
 
@@ -174,9 +187,28 @@ fn Stock.count_sure_blockers(self, theirs: Part) -> List<Int> {
 
 spec fn Stock.are_lower_bounds(self, counts: [Int], theirs: Part, n: Int) -> Bool {
   counts.size == @parts.size and every p, ours in @parts {
-    counts[p] <= blocker_count(@rules, ours, theirs, n)
-      and counts[p] <= blocker_count(@rules, theirs, ours, n)
+    counts[p] <= @column_blockers(ours, theirs, n)
+      and counts[p] <= @column_blockers(theirs, ours, n)
   }
+}
+
+// How many of the first `n` rules have no approvals, and stand in the way.
+spec fn Stock.column_blockers(self, replacement: Part, original: Part, n: Int) -> Int {
+  range_list(0, n).count(i => @groups[i] is none and not accepts(@rules, i, replacement, original))
+}
+
+spec fn Stock.word_blockers(self, replacement: Part, original: Part, n: Int) -> Int {
+  range_list(0, n)
+    .count(i => @groups[i] is not none and not accepts(@rules, i, replacement, original))
+}
+
+proof fn counts_add_up(stock: Stock, replacement: Part, original: Part, n: Size) {
+  require replacement.values.size == stock.rules.size and original.values.size == stock.rules.size
+  require n <= stock.rules.size
+
+  claim blocker_count(stock.rules, replacement, original, n)
+    == stock.column_blockers(replacement, original, n)
+      + stock.word_blockers(replacement, original, n)
 }
 
 fn add_blockers(edit counts: List<Int>, column: Column, by: Rule, theirs: Value) {
@@ -200,6 +232,20 @@ data Blocked { ours: Bool, theirs: Bool }
 // For each rule, what's known so far of each of its groups, beside one part of theirs.
 type Judged = List<List<Blocked?>>
 
+spec fn Stock.is_known_rightly(self, judged: Judged, theirs: Part) -> Bool {
+  judged.size == @groups.size and every i, maybe_groups in @groups {
+    if maybe_groups is some(groups) {
+      judged[i].size == groups.examples.size and every group, example in groups.examples {
+        if judged[i][group] is some(blocked) {
+          example < @parts.size
+            and blocked.ours == not accepts(@rules, i, @parts[example], theirs)
+            and blocked.theirs == not accepts(@rules, i, theirs, @parts[example])
+        }
+      }
+    }
+  }
+}
+
 // Whether more than `limit` of the rules with approvals block each direction, for our part at
 // `position`. An approval often works one way only, so the directions are counted apart.
 fn Stock.words_rule_out(
@@ -209,10 +255,25 @@ fn Stock.words_rule_out(
   theirs: Part,
   limit: Int,
 ) -> Bool {
+  require theirs.values.size == @rules.size and position < @parts.size
+  proved require @is_known_rightly(judged, theirs)
+
+  spec ours = @parts[position]
+  claim @is_known_rightly(judged, theirs)
+  claim if result {
+    @word_blockers(ours, theirs, @rules.size) > limit
+      and @word_blockers(theirs, ours, @rules.size) > limit
+  }
+
   var against_ours = 0, against_theirs = 0
   for i, maybe_groups in @groups {
+    invariant @is_known_rightly(judged, theirs)
+    invariant against_ours == @word_blockers(ours, theirs, i)
+    invariant against_theirs == @word_blockers(theirs, ours, i)
+
     groups = maybe_groups else continue
     group = groups.group_at[position]
+    proof alike_fare_alike(@rules, i, @parts[groups.examples[group]], ours, theirs)
     edit known = judged[i][group]
     blocked = known else @judge_both_ways(i, groups.examples[group], theirs)
     known = blocked

@@ -1,6 +1,7 @@
 // Which words may stand in for which under one rule, and by what chain of approvals.
 //
 // An attribute is known here by the position of its rule in the family.
+part proofs/stand_ins
 
 pub data Approval {
   word: Text,
@@ -14,26 +15,39 @@ pub fn Approval.is_usable(self, unchecked: [Int]) -> Bool {
   not @needs.any(need => unchecked.has(need))
 }
 
-// The approvals at these positions lead from one word to the other.
-pub spec fn is_chain(approvals: [Approval], chain: [Int], from: Str, to: Str) -> Bool {
+pub spec fn has_needs_met(approval: Approval, unchecked: [Int]) -> Bool {
+  every need in approval.needs { not unchecked.has(need) }
+}
+
+pub spec fn joins(before: Approval, after: Approval) -> Bool {
+  before.chains and after.chains and before.stands_for == after.word
+}
+
+// The approvals at these positions lead from one word to the other, and none of their needs is
+// unchecked.
+pub spec fn is_usable_chain(
+  approvals: [Approval],
+  chain: [Int],
+  from: Str,
+  to: Str,
+  unchecked: [Int],
+) -> Bool {
   chain.size > 0
-    and every a in chain { 0 <= a < approvals.size }
+    and every k in 0..chain.size {
+      0 <= chain[k] < approvals.size and has_needs_met(approvals[chain[k]], unchecked)
+    }
     and approvals[chain[0]].word == from
     and approvals[chain[chain.size - 1]].stands_for == to
-    and every k in 1..chain.size {
-      (before, after) = (approvals[chain[k - 1]], approvals[chain[k]])
-      before.chains and after.chains and before.stands_for == after.word
-    }
+    and every k in 1..chain.size { joins(approvals[chain[k - 1]], approvals[chain[k]]) }
 }
 
 pub spec data Chain { positions: List<Int> }
 
-// A chain leads from one word to another, and none of its needs is unchecked.
 pub spec fn is_approved(approvals: [Approval], from: Str, to: Str, unchecked: [Int]) -> Bool {
+  opaque
+
   from != to and any chain: Chain {
-    is_chain(approvals, chain.positions, from, to) and every a in chain.positions {
-      every need in approvals[a].needs { not unchecked.has(need) }
-    }
+    is_usable_chain(approvals, chain.positions, from, to, unchecked)
   }
 }
 
@@ -50,10 +64,33 @@ type Graph {
   links: List<Link>,          // for each approval
   leaving: List<List<Size>>,  // for each word, the approvals that use it, as they were listed
 }
+  claim every word, number in @numbers {
+    number < @leaving.size and every other, other_number in @numbers {
+      if number == other_number { word == other }
+    }
+  }
+  claim @links.size == @approvals.size and every a, link in @links {
+    @numbers.get(@approvals[a].word) == link.from
+      and @numbers.get(@approvals[a].stands_for) == link.to
+      and link.from < @leaving.size
+      and link.to < @leaving.size
+      and @leaving[link.from].has(a)
+  }
+  claim every word, listed in @leaving {
+    every a in listed { a < @links.size and @links[a].from == word }
+  }
 
 fn Graph.new(approvals: [Approval]) -> Graph {
+  claim result.approvals == approvals
+
   var numbers = Map<Text, Size>()
   for approval in approvals {
+    invariant every word, number in numbers {
+      number < numbers.size and every other, other_number in numbers {
+        if number == other_number { word == other }
+      }
+    }
+
     if not numbers.has(approval.word) { numbers[approval.word] = numbers.size }
     if not numbers.has(approval.stands_for) { numbers[approval.stands_for] = numbers.size }
   }
@@ -70,19 +107,55 @@ fn Graph.new(approvals: [Approval]) -> Graph {
 
 // Finds a usable approval that's a chain by itself.
 fn Graph.find_direct(self, from: Size, to: Size, unchecked: [Int]) -> Size? {
+  claim if result is some(a) {
+    @is_direct(a, from, to, unchecked)
+  } else {
+    every a in 0..@links.size { not @is_direct(a, from, to, unchecked) }
+  }
+
   @leaving[from].first_where(a => @links[a].to == to and @approvals[a].is_usable(unchecked))
 }
 
 // Follows the usable approvals that chain, and returns the one by which each word was first
 // reached. Going breadth first, and in the listed order, reaches each word by its best chain.
 fn Graph.follow_chains(self, from: Size, unchecked: [Int]) -> Arrivals {
+  require from < @leaving.size
+
+  claim @is_search(result, from, unchecked)
+
+  proof walk_leads(self, Chain { positions: [] }, from, from, unchecked)
   var arrivals = Arrivals.filled(@leaving.size, none), queue: List<Size> = [from], done = 0
   while done < queue.size {
+    invariant 0 <= done <= queue.size
+    invariant @can_retrace(arrivals, from, unchecked)
+    invariant every word in 0..arrivals.size { is_reached(arrivals, from, word) == queue.has(word) }
+    invariant every word in queue { word < arrivals.size and @leads(from, word, unchecked) }
+    invariant every k in 0..done {
+      every a in @leaving[queue[k]] {
+        if @can_follow(a, unchecked) { is_reached(arrivals, from, @links[a].to) }
+      }
+    }
+
     word = queue[done]
-    for a in @leaving[word] {
+    for at, a in @leaving[word] {
+      invariant done < queue.size and queue[done] == word
+      invariant @can_retrace(arrivals, from, unchecked)
+      invariant every w in 0..arrivals.size { is_reached(arrivals, from, w) == queue.has(w) }
+      invariant every w in queue { w < arrivals.size and @leads(from, w, unchecked) }
+      invariant every k in 0..done {
+        every b in @leaving[queue[k]] {
+          if @can_follow(b, unchecked) { is_reached(arrivals, from, @links[b].to) }
+        }
+      }
+
+      invariant every b in @leaving[word][..at] {
+        if @can_follow(b, unchecked) { is_reached(arrivals, from, @links[b].to) }
+      }
+
       to = @links[a].to
       if to == from or arrivals[to] is not none { continue }
       if @approvals[a].chains and @approvals[a].is_usable(unchecked) {
+        proof leads_on(self, from, a, unchecked)
         arrivals[to] = a
         queue.push(to)
       }
@@ -91,12 +164,36 @@ fn Graph.follow_chains(self, from: Size, unchecked: [Int]) -> Arrivals {
     done += 1
   }
 
+  prove @is_closed(arrivals, from, unchecked)
+  prove every to in 0..arrivals.size {
+    if @leads(from, to, unchecked) { is_reached(arrivals, from, to) }
+  } by {
+    nothing_is_missed(self, arrivals, from, to, unchecked)
+  }
+
   arrivals
 }
 
 fn Graph.trace_back(self, arrivals: Arrivals, from: Size, to: Size) -> List<Size>? {
+  require to < arrivals.size
+
+  claim every unchecked: List<Int> {
+    if @can_retrace(arrivals, from, unchecked) {
+      (result is not none) == is_reached(arrivals, from, to)
+        and if result is some(chain) { @is_walk(chain, from, to, unchecked) }
+    }
+  }
+
   var chain = List<Size>(), word = to
   while word != from {
+    invariant every unchecked: List<Int> {
+      if @can_retrace(arrivals, from, unchecked) {
+        is_reached(arrivals, from, word) == is_reached(arrivals, from, to)
+          and (chain.size == 0 or is_reached(arrivals, from, word))
+          and @is_walk(chain.reversed(), word, to, unchecked)
+      }
+    }
+
     a = try arrivals[word]
     chain.push(a)
     word = @links[a].from
@@ -113,6 +210,13 @@ pub type StandIns {
   graph: Graph,
   searches: Map<List<Int>, List<Arrivals>>,
 }
+  claim every approval in @graph.approvals {
+    every need in approval.needs { @needs.has(need) }
+  }
+  claim every unchecked, saved in @searches {
+    saved.size == @graph.leaving.size
+      and every from, arrivals in saved { @graph.is_search(arrivals, from, unchecked) }
+  }
 
 // This bounds memory, and not what can be approved. What isn't saved is searched for when it's
 // asked.
@@ -120,6 +224,8 @@ const max_saved_arrivals = 1 << 19
 
 // `optional` lists the attributes that may be unchecked, in the rules' order.
 pub fn StandIns.new(approvals: [Approval], optional: [Int] = []) -> StandIns {
+  claim result.approvals() == approvals
+
   graph = Graph(approvals)
   needs = Set.of(approvals.flat_map(approval => approval.needs)).keys().sorted()
   words = graph.leaving.size
@@ -153,6 +259,9 @@ pub fn StandIns.approvals(self) -> [Approval] { @graph.approvals }
 pub fn StandIns.approves(self, replacement: Str, original: Str, unchecked: [Int]) -> Bool {
   claim result == is_approved(@approvals(), replacement, original, unchecked)
 
+  spec unmet = @needs.filter(need => unchecked.has(need))
+  proof only_needs_matter(self, replacement, original, unchecked, unmet)
+  proof numbers_stand_for_words(@graph, replacement, original, unmet)
   from = @graph.numbers.get(replacement) else return false
   to = @graph.numbers.get(original) else return false
   if from == to { return false }
@@ -163,6 +272,14 @@ pub fn StandIns.approves(self, replacement: Str, original: Str, unchecked: [Int]
 // Returns the positions of the approvals in the best usable chain, from the replacement's word
 // onward. It has the fewest, and in a tie, the first that differs is the one listed earlier.
 pub fn StandIns.best_chain(self, replacement: Str, original: Str, unchecked: [Int]) -> List<Size>? {
+  claim (result is not none) == is_approved(@approvals(), replacement, original, unchecked)
+  claim if result is some(chain) {
+    is_usable_chain(@approvals(), chain, replacement, original, unchecked)
+  }
+
+  spec unmet = @needs.filter(need => unchecked.has(need))
+  proof only_needs_matter(self, replacement, original, unchecked, unmet)
+  proof numbers_stand_for_words(@graph, replacement, original, unmet)
   from = try @graph.numbers.get(replacement)
   to = try @graph.numbers.get(original)
   if from == to { return none }
