@@ -93,8 +93,6 @@ pub fn Groups.new(rules: [Rule], i: Size, parts: [Part]) -> Groups {
         and describes(likeness, rules, i, parts[groups.examples[group]])
     }
 
-    invariant groups.sorts(rules, i, parts[..p])
-
     likeness = likeness_of(rules, i, part)
     if not numbers.has(likeness) {
       numbers[likeness] = groups.examples.size

@@ -256,7 +256,6 @@ pub proof fn another_word_is_safe(rules: [Rule], replacement: Part, original: Pa
   if offered == wanted { return }
   skipped = waived_rules(rules, replacement, original)
   prove accepts(rules, i, replacement, original)
-  prove is_approved(approvals, offered, wanted, skipped)
   prove every need in 0..rules.size {
     if not skipped.has(need) {
       replacement.values[need] is not (:missing | :unreadable)

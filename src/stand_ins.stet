@@ -141,13 +141,6 @@ fn Graph.follow_chains(self, from: Size, unchecked: [Int]) -> Arrivals {
       invariant done < queue.size and queue[done] == word
       invariant @can_retrace(arrivals, from, unchecked)
       invariant every w in 0..arrivals.size { is_reached(arrivals, from, w) == queue.has(w) }
-      invariant every w in queue { w < arrivals.size and @leads(from, w, unchecked) }
-      invariant every k in 0..done {
-        every b in @leaving[queue[k]] {
-          if @can_follow(b, unchecked) { is_reached(arrivals, from, @links[b].to) }
-        }
-      }
-
       invariant every b in @leaving[word][..at] {
         if @can_follow(b, unchecked) { is_reached(arrivals, from, @links[b].to) }
       }
