@@ -9,6 +9,7 @@ equivalent, which replace each other in one direction only, and what blocks the 
 
 That prints [example/cross-reference.csv](example/cross-reference.csv). `--out FILE` saves it
 instead, and `--max-blockers N` lets N attributes block a near miss, in place of 1.
+`--exact-words` is for customers who accept no [stand-ins](#words-that-stand-in-for-others).
 
 The exit code is 0 if all was read, and 1 if the report was written but a cell was unreadable or a
 family had no rules, which standard error lists. It's 2 if an option or an input file can't be used,
@@ -25,7 +26,10 @@ Time grows with the square of the catalogs' size. Two of 50,000 parts take 30 to
 | `ours_blocked_by` | The attributes that keep our part from replacing theirs |
 | `theirs_blocked_by` | The attributes that keep their part from replacing ours |
 | `unchecked` | Optional attributes that were skipped, because a value is missing |
-| `details` | Why, for each direction that's within `--max-blockers` of working |
+| `details` | Why, and which words stand in, for each direction that's within `--max-blockers` of working |
+
+For each of their parts, the closest relation comes first. Within a relation, rows in which fewer of
+our words stand in for theirs come first, whatever else blocks, and our catalog's order breaks ties.
 
 ## The rules
 [example/rules.json](example/rules.json) has a list of rules for each family of parts. Only parts of
@@ -33,7 +37,7 @@ the same family are compared. Each rule names an `attribute`, and what the repla
 
 | `must` | The replacement's value |
 |-|-|
-| `equal` | is the same word, or has the same limits |
+| `equal` | is the same word or an approved stand-in, or has the same limits |
 | `fit_within` | has its whole tolerance range inside the original's |
 | `cover` | has a range that includes the original's, as for operating temperatures |
 | `meet_or_exceed` | is at least the original's, at every temperature that's compared |
@@ -44,6 +48,45 @@ the same family are compared. Each rule names an `attribute`, and what the repla
 - `"required": false` skips the rule where either value is missing.
 - `"at": "20 to 150 C"` compares a rating over those temperatures, or at a single one. Without it,
   the replacement has to be as good wherever the original is rated.
+
+### Words that stand in for others
+An `equal` rule for words may list approvals:
+
+    {"attribute": "closure", "must": "equal", "stand_ins": [
+      {"use": "ZZ", "for": "Z", "chains": true},
+      {"use": "2RS", "for": "ZZ", "chains": true, "needs": ["speed"], "note": "more friction"}]}
+
+| An approval's setting | What it gives |
+|-|-|
+| `use`, `for` | The rule also passes where the replacement has the `use` word and the original has the `for` word, whichever catalog each is from, but not in reverse. Only these two are required. |
+| `chains` | If it's `true`, the approval joins others that say so, in chains of any length, so 2RS may replace Z above. Any other approval is a chain by itself, and joins nothing. |
+| `needs` | Other attributes with rules in the family. Where one of them is `unchecked`, no chain with this approval is usable, and the word blocks unless another chain is. One that fails or is unreadable blocks by itself, and leaves the chain usable. |
+| `note` | What the customer should be told |
+
+Words are matched exactly, after synonyms, and a word that neither catalog has is fine. No approval
+helps a missing or unreadable value, and an empty list approves nothing. Loops are allowed, so parts
+with different words may be equivalent.
+
+`details` has these among the blockers' reasons, in the rules' order. For the other direction,
+`ours` and `theirs` swap.
+- `closure: ours (2RS) stands in for theirs (Z) [more friction]` gives the notes of the best usable
+  chain, from the replacement's word onward, without repeats.
+- `closure: ours (2RS) can't stand in for theirs (Z) without speed` means that there are chains, but
+  none is usable. It names the unchecked needs of the best one.
+
+The best chain has the fewest approvals. In a tie, they're compared from the replacement's word
+onward, and the one that's listed earlier wins.
+
+`--exact-words` gives the report as if the rules listed no approvals. Even with it, these stop the
+run with exit code 2, and a message that names the family and the attribute:
+- `stand_ins` on any other kind of rule
+- a blank word or note, or a word that's approved for itself
+- the same `use` and `for` twice in a rule
+- a need that isn't another attribute with a rule in that family
+
+With 100 approvals, loops included, large catalogs whose sizes tell most parts apart take about as
+long as with none. Where it's mostly the words that do, or nearly every row has a long chain to tell
+of, they take about twice as long.
 
 ## The mapping
 Catalogs are CSV files in UTF-8 with a header row, separated by commas, semicolons, tabs or bars.
@@ -104,10 +147,14 @@ proved for all values:
 - A rating by temperature is the straight line from each listed point to the next, and exists from
   the first to the last. It passes only if it's no worse at every temperature that's compared,
   including those between the listed ones.
+- A word passes for a different one exactly when a chain of the rule's approvals leads from it to
+  the original's, and none of that chain's needs is unchecked. In a substitution, all that the chain
+  needs was there in both parts, and passed. A rule with no approvals lets no word stand in.
 - Parts are equivalent exactly when each can replace the other, and a one-way replacement has the
   right direction. An optional rule that was skipped counts against neither part.
 - Given our parts of a family, the search finds every substitution and near miss, once each, and
-  nothing else. The closest relations come first, and then the catalog's order decides.
+  nothing else. The closest relations come first, then the fewest stand-ins, and then the catalog's
+  order decides.
 - A pair's lists of blocking attributes and of unchecked ones are exact.
 
 These are only tested:
@@ -118,8 +165,9 @@ These are only tested:
 | Telling that a cell is missing | Each placeholder is put in both catalogs, and has to block. Some are also typed with drawn case, spaces and punctuation. Any other word counts as a value, until a synonym says otherwise. |
 | Joining cells by a pattern | With drawn patterns and units, each number has to keep its own value and unit, or the row be refused. No pattern may give a value to a row with a cell such as `TBD`. |
 | `N/A` and `null` synonyms | Under each kind of default, in either catalog and in the family, no part may be offered, and the run has to be as for `TBD`. |
+| Reading approvals, choosing the best chain, telling of each stand-in in `details`, and `--exact-words` | Chains are compared with a model that lists them all, and so are whole reports, with all that `details` says of stand-ins. Refusals are tested by examples. |
 | The ISO 286 table | Each entry is compared with a second copy, and most with the standard's formula and its tenfold rule. Both copies were written from memory, and neither has been compared with the printed standard. |
-| Reading the rules, the mapping and the catalogs, derating, sorting parts into families, and writing the report | Whole reports are compared with a plain model, for drawn rules, settings and cells of every kind. The wording of `details` is tested by examples. |
+| Reading the rules, the mapping and the catalogs, derating, sorting parts into families, and writing the report | Whole reports are compared with a plain model, for drawn rules, settings and cells of every kind. The rest of the wording of `details` is tested by examples. |
 
 Each family is checked for a required rule as the rules are read. As it runs, the program can open
 only the files that its options name, and can write only `--out`.
