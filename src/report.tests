@@ -1,7 +1,6 @@
 // Compares the whole report with a plain model of the spec, which uses whole numbers and tries each
 // size and each degree. The rules, the mapping and both catalogs are written out as text, with
 // their catalog in one set of units and °F, and ours in another and °C.
-import arrays
 import random { Rng }
 import ./approval_model { Drawn, Need, Note }
 import ./catalog
@@ -497,8 +496,8 @@ fn draw_checks(edit rng: Rng) -> List<Check> {
 fn draw_row(edit rng: Rng, family: Family) -> Row {
   words: List<Cell> = [:amount(0), :amount(1), :amount(2), :amount(2), :blank]
   amounts: List<Cell> = [:amount(0), :amount(0), :amount(0), :amount(1), :blank, :blank, :garbled]
-  cells = arrays.map([words, amounts, words, amounts], kinds => kinds[rng.below(kinds.size)])
-  Row { family, cells }
+  cells = [words, amounts, words, amounts].map(kinds => kinds[rng.below(kinds.size)])
+  Row { family, cells: [cells[0], cells[1], cells[2], cells[3]] }
 }
 
 test "a report with stand-ins matches the model, and one with exact words has none" (
