@@ -1,7 +1,10 @@
 # Notes
 
 ## Open questions about the spec
-There are none.
+- Should the list of `--offers` tell the customer of stand-ins? Its ticket leaves out `details`, and
+  names only skipped attributes for `remarks`. But `details` is where an offer says that it rests on
+  a stand-in, and rule 9 requires that. So for now `remarks` says it too, with the approvals' notes,
+  in the report's words. To leave it out, rule 9 would have to be limited to the full report.
 
 ## Rules that must always hold
 1. A replacement's whole tolerance range fits within the original's.
@@ -11,12 +14,15 @@ There are none.
    required rule because of one. `N/A` says that, unless a synonym gives it a meaning.
 4. Parts are called equivalent only when each can replace the other.
 5. A replacement is never weaker than the original, at any temperature that's compared.
-6. Every substitution and near miss is listed, with exactly the attributes that block it.
+6. Without `--offers`, every substitution and near miss is listed, with exactly the attributes that
+   block it.
 7. A cell whose synonym is `null` never passes a rule, and no default stands for it.
 8. One word replaces a different one only by an approved chain in that direction, and no part is
    offered until everything that the chain needs has been compared and has passed.
-9. Every offer that rests on a stand-in says so.
+9. Every offer that rests on a stand-in says so, in the report and in the list of `--offers`.
 10. With `--exact-words`, every answer is as if the rules listed no approvals.
+11. `--offers` offers a part for one of theirs exactly when the full report has one of ours that can
+    replace it, and it offers the first of those.
 
 ## Other rules
 - A blank cell is a missing value, and so is a placeholder, unless a synonym gives it a meaning.
@@ -75,5 +81,9 @@ There are none.
   stand in for theirs, then our catalog's order. Those words count even in a direction that
   `details` leaves out. A part of ours that matches nothing has no row.
 - A number in `details` that had to be rounded begins with `~`. Temperatures of ratings are in °C.
-- A cell of the report that a spreadsheet would run as a formula begins with `'`.
+- In `remarks`, stand-ins and skipped attributes come together, in the rules' order. Only our words
+  that stand in for theirs are told of, even for an equivalent.
+- With `--offers`, the summary still counts the full report's closest matches, so `--max-blockers`
+  can change it, though not the list.
+- A cell of the report or the list that a spreadsheet would run as a formula begins with `'`.
 - `--out` is written whole or not at all, and can't be one of the inputs.
