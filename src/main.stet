@@ -18,6 +18,7 @@ data Options {
   out: cli.File?,          // save the cross-reference here, and don't print it
   max_blockers: Size = 1,  // the most attributes that may block a near miss
   exact_words: Bool,       // let no word stand in for another, whatever the rules approve
+  offers: Bool,            // list just one part of ours for each of theirs, to send to a customer
 }
 
 Options is cli.Cli { out as "-o --out" }
@@ -56,9 +57,10 @@ fn run(options: Options) -> Outcome {
   for warning in theirs.warnings { say("{options.theirs.text()}: {warning}") }
   for warning in ours.warnings { say("{options.ours.text()}: {warning}") }
 
+  form: report.Form = if options.offers { :offers } else { :full }
   var summary = report.Summary {}
   io.save_or_print(options.out?.path(), add => {
-    summary = report.write(rules, theirs.parts, ours.parts, options.max_blockers, add)
+    summary = report.write(rules, theirs.parts, ours.parts, options.max_blockers, form, add)
   })
 
   say(summary.text())

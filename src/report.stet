@@ -1,6 +1,7 @@
 // The cross-reference: a CSV file with a row for each pair of parts that's worth listing.
 import csv
 import ./explain { Side }
+import ./offers
 import ./pairing { Part, Relation }
 import ./rule { Rule }
 import ./rulebook { Rulebook }
@@ -11,6 +12,9 @@ const header: List<Text> = [
   "details",
 ]
 
+// The whole cross-reference, or just the part that's offered for each of theirs.
+pub type Form = full | offers
+
 // How many of their parts have each relation as their closest.
 pub data Summary { closest: Map<Relation, Int> = Map(), unmatched: Int = 0 }
 
@@ -20,6 +24,7 @@ pub fn write<E>(
   theirs: [Part],
   ours: [Part],
   max_blockers: Size,
+  form: Form,
   add: fn([u8]) fails E,
 ) -> Summary {
   var stocks = Map<Text, Stock>()
@@ -28,13 +33,17 @@ pub fn write<E>(
   }
 
   var out = csv.Writer.for_people(',', line_ending: :lf), summary = Summary {}
-  out.write_row(header)
+  out.write_row(if form == :offers { offers.header } else { header })
   add(out.take_text())
   for part in theirs {
     closest = if stocks.get(part.family) is some(stock) {
-      write_matches(edit out, stock, part)
+      write_matches(edit out, stock, part, form)
     } else {
-      out.write_row(unmatched_row(part, "there are no rules for the family \"{part.family}\""))
+      out.write_row(match form {
+        :full => unmatched_row(part, "there are no rules for the family \"{part.family}\"")
+        :offers => offers.no_offer_row(part)
+      })
+
       none
     }
 
@@ -50,11 +59,14 @@ pub fn write<E>(
   summary
 }
 
-// Returns the closest relation that it wrote.
-fn write_matches(edit out: csv.Writer, stock: Stock, theirs: Part) -> Relation? {
+// Returns the closest relation that it found, whether or not the form lists it.
+fn write_matches(edit out: csv.Writer, stock: Stock, theirs: Part, form: Form) -> Relation? {
   found = stock.find(theirs)
-  if found.is_empty() { out.write_row(unmatched_row(theirs, "")) }
-  for pair in found { out.write_row(pair_row(stock, theirs, pair)) }
+  match form {
+    :offers => out.write_row(offers.row(stock, theirs, found))
+    :full if found.is_empty() => out.write_row(unmatched_row(theirs, ""))
+    :full => for pair in found { out.write_row(pair_row(stock, theirs, pair)) }
+  }
 
   found.first()?.relation
 }

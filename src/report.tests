@@ -446,7 +446,7 @@ fn real_results(
   ours = catalog.parse(catalog_text(our_rows, checks, :ours), layouts.ours)
 
   var written = List<u8>()
-  summary = write(rules, theirs.parts, ours.parts, limit, bytes => written.extend(bytes))
+  summary = write(rules, theirs.parts, ours.parts, limit, :full, bytes => written.extend(bytes))
   rows = csv.rows(written.utf8_lossy(), ',')[1..].map(row => {
     explained = row[6].split_text(" | ").map(reason => {
       if reason.contains(" in for ") { reason } else { reason.cut(':').0 }
