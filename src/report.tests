@@ -1,6 +1,6 @@
-// Compares the whole report with a plain model of the spec, which uses whole numbers and tries each
-// size and each degree. The rules, the mapping and both catalogs are written out as text, with
-// their catalog in one set of units and °F, and ours in another and °C.
+// Compares the whole report, and the list of offers, with a plain model of the spec, which uses
+// whole numbers and tries each size and each degree. The rules, the mapping and both catalogs are
+// written out as text, with their catalog in one set of units and °F, and ours in another and °C.
 import random { Rng }
 import ./approval_model { Drawn, Need, Note }
 import ./catalog
@@ -304,15 +304,24 @@ fn warning_count(parts: [ModelPart]) -> Int {
   unreadable + if parts.any(part => part.family == :belt) { 1 } else { 0 }
 }
 
-data Results { rows: List<Text>, summary: Text, warnings: (Int, Int) }
+// What a customer is told of a part that can replace theirs.
+fn model_remarks(checks: [Check], their: ModelPart, our: ModelPart) -> List<Text> {
+  stand_ins = model_details(checks, their, our, :ours)
+  our.family.rule_order(checks).filter_map(i => {
+    if outcome_for(checks, i, our, their) == :is_skipped { return "a{i}: not checked" }
+    stand_ins.first_where(detail => detail.starts_with("a{i}:"))
+  })
+}
+
+data Results { rows: List<Text>, offers: List<Text>, summary: Text, warnings: (Int, Int) }
 
 fn model_results(checks: [Check], their_rows: [Row], our_rows: [Row], limit: Int) -> Results {
   theirs = model_parts(their_rows, checks, :theirs)
   ours = model_parts(our_rows, checks, :ours)
-  var rows = List<Text>(), closest = List<Text>()
+  var rows = List<Text>(), offered = List<Text>(), closest = List<Text>()
   for t, their in theirs {
     pairs = ours.map(our => model_pair(checks, their, our, limit))
-    var listed = List<Text>()
+    var listed = List<Text>(), replacements = List<Text>()
     stand_ins = ours.map(our => names_with(:stands_in, checks, our, their).size)
     for relation in relations {
       for count in 0..=checks.size {
@@ -320,11 +329,16 @@ fn model_results(checks: [Check], their_rows: [Row], our_rows: [Row], limit: Int
           if pair is some(cells) and cells[0] == relation and stand_ins[o] == count {
             rows.push("T{t},O{o},{cells.join(",")}")
             listed.push(relation)
+            if relation == "equivalent" or relation == "ours_replaces_theirs" {
+              remarks = model_remarks(checks, their, ours[o])
+              replacements.push("T{t},O{o},{relation},{remarks.join(" | ")}")
+            }
           }
         }
       }
     }
 
+    offered.push(replacements.first() else "T{t},,no_offer,")
     closest.push(listed.first() else "no_match")
     if listed.is_empty() {
       details = if their.family == :belt { `there are no rules for the family "belt"` } else { "" }
@@ -335,7 +349,7 @@ fn model_results(checks: [Check], their_rows: [Row], our_rows: [Row], limit: Int
   counts =
     (relations + ["no_match"]).map(name => "{closest.count(each_name => each_name == name)} {name}")
   summary = "their parts, by closest match: {counts.join(", ")}"
-  Results { rows, summary, warnings: (warning_count(theirs), warning_count(ours)) }
+  Results { rows, offers: offered, summary, warnings: (warning_count(theirs), warning_count(ours)) }
 }
 
 // The same inputs as files, and what the program makes of them.
@@ -455,7 +469,17 @@ fn real_results(
     "{row[..6].join(",")},{Set.of(explained).keys().join(" ")}"
   })
 
-  Results { rows, summary: summary.text(), warnings: (theirs.warnings.size, ours.warnings.size) }
+  var list = List<u8>()
+  expect write(rules, theirs.parts, ours.parts, limit, :offers, bytes => list.extend(bytes))
+    == summary
+  offered = csv.rows(list.utf8_lossy(), ',')[1..].map(row => row.join(","))
+
+  Results {
+    rows,
+    offers: offered,
+    summary: summary.text(),
+    warnings: (theirs.warnings.size, ours.warnings.size),
+  }
 }
 
 type Limit = Int where 0 <= it <= 4
