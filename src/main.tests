@@ -794,6 +794,26 @@ test "an offer that rests on a stand-in says so, with its notes" with scenarios 
   })
 }
 
+test "an offer gives the notes of the chain that it rests on, and not of a shorter one"
+    with scenarios {
+  theirs = named_columns("no,material,speed\nT1,NBR,3000\nT2,NBR,\n")
+  ours = named_columns("no,material,speed\nK1,FKM,4000\n")
+  material_rule = `
+    {"attribute": "material", "must": "equal", "stand_ins": [
+      {"use": "FKM", "for": "NBR", "needs": ["speed"], "note": "direct"},
+      {"use": "FKM", "for": "HNBR", "chains": true, "note": "to HNBR"},
+      {"use": "HNBR", "for": "NBR", "chains": true}]}
+    `
+  scenarios.run(main, autostart: false, () => {
+    run = compare(theirs, ours, "{material_rule}, {optional_speed}", "--offers")
+    expect run.stdout == offers_header + """
+      T1,K1,ours_replaces_theirs,material: ours (FKM) stands in for theirs (NBR) [direct]
+      T2,K1,ours_replaces_theirs,material: ours (FKM) stands in for theirs (NBR) [to HNBR] | speed: not checked
+
+      """
+  })
+}
+
 test "with --exact-words, no offer rests on a stand-in" with scenarios {
   theirs = named_columns("no,size,closure\nT1,6205,Z\nT2,6205,ZZ\n")
   ours = named_columns("no,size,closure\nK1,6205,ZZ\n")
