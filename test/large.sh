@@ -28,3 +28,14 @@ awk 'BEGIN {
   }
 }' > expected
 cut -d , -f 1-4 report.csv | cmp - expected
+
+"$PROGRAM" --theirs theirs.csv --ours ours.csv --mapping "$example/mapping.json" \
+  --rules "$example/rules.json" --offers --out offers.csv
+
+awk 'BEGIN {
+  print "their_part,our_part,relation,remarks"
+  for (i = 0; i < 20000; i++) {
+    if (i % 4) printf "T%d,O%d,ours_replaces_theirs,\n", i, i
+    else printf "T%d,,no_offer,\n", i
+  }
+}' | cmp - offers.csv

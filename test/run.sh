@@ -23,6 +23,10 @@ expect_exit 0 "$PROGRAM" --theirs "$example/theirs.csv" --ours "$example/ours.cs
   --mapping "$example/mapping.json" --rules "$example/rules.json" --out saved.csv
 diff "$example/cross-reference.csv" saved.csv
 
+expect_exit 0 "$PROGRAM" --theirs "$example/theirs.csv" --ours "$example/ours.csv" \
+  --mapping "$example/mapping.json" --rules "$example/rules.json" --offers
+diff "$example/offers.csv" out
+
 expect_exit 2 "$PROGRAM" --theirs t.csv --ours o.csv --mapping m.json --rules missing.json
 expect_text err 'missing.json: no such file or folder'
 
