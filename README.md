@@ -10,6 +10,7 @@ equivalent, which replace each other in one direction only, and what blocks the 
 That prints [example/cross-reference.csv](example/cross-reference.csv). `--out FILE` saves it
 instead, and `--max-blockers N` lets N attributes block a near miss, in place of 1.
 `--exact-words` is for customers who accept no [stand-ins](#words-that-stand-in-for-others).
+`--offers` gives [a short list to send to a customer](#the-list-of-offers) in place of the report.
 
 The exit code is 0 if all was read, and 1 if the report was written but a cell was unreadable or a
 family had no rules, which standard error lists. It's 2 if an option or an input file can't be used,
@@ -30,6 +31,21 @@ Time grows with the square of the catalogs' size. Two of 50,000 parts take 30 to
 
 For each of their parts, the closest relation comes first. Within a relation, rows in which fewer of
 our words stand in for theirs come first, whatever else blocks, and our catalog's order breaks ties.
+
+## The list of offers
+With `--offers`, each of their parts has exactly one row, in their catalog's order, as in
+[example/offers.csv](example/offers.csv).
+
+| Column | What it holds |
+|-|-|
+| `their_part` | The customer's part |
+| `our_part` | The first that the report lists for it as `equivalent` or `ours_replaces_theirs`, if any. It may be offered for several of theirs. |
+| `relation` | Which of those two it is, or else `no_offer`, as for a part whose family has no rules |
+| `remarks` | `speed: not checked` for each optional attribute that was skipped, and `closure: ours (2RS) stands in for theirs (Z) [more friction]` for each [stand-in](#words-that-stand-in-for-others) that the offer rests on. They're in the rules' order, joined by ` \| `. |
+
+`--out` and `--exact-words` work as for the report, and `--max-blockers` makes no difference to the
+list. The warnings, the summary and the exit code are those of the same run without `--offers`. The
+list takes the same search as the report, and saves the time of writing the other rows.
 
 ## The rules
 [example/rules.json](example/rules.json) has a list of rules for each family of parts. Only parts of
@@ -156,6 +172,10 @@ proved for all values:
   nothing else. The closest relations come first, then the fewest stand-ins, and then the catalog's
   order decides.
 - A pair's lists of blocking attributes and of unchecked ones are exact.
+- Given our parts of a family, `--offers` chooses one exactly when one can replace theirs. It's the
+  first of those in the report's order, whatever `--max-blockers` is, and has the right relation.
+- An offer has one remark for each skipped attribute and each word of ours that stands in, and no
+  others. Their wording and order, and putting the offer and its remarks in a row, are only tested.
 
 These are only tested:
 
@@ -167,7 +187,7 @@ These are only tested:
 | `N/A` and `null` synonyms | Under each kind of default, in either catalog and in the family, no part may be offered, and the run has to be as for `TBD`. |
 | Reading approvals, choosing the best chain, telling of each stand-in in `details`, and `--exact-words` | Chains are compared with a model that lists them all, and so are whole reports, with all that `details` says of stand-ins. Refusals are tested by examples. |
 | The ISO 286 table | Each entry is compared with a second copy, and most with the standard's formula and its tenfold rule. Both copies were written from memory, and neither has been compared with the printed standard. |
-| Reading the rules, the mapping and the catalogs, derating, sorting parts into families, and writing the report | Whole reports are compared with a plain model, for drawn rules, settings and cells of every kind. The rest of the wording of `details` is tested by examples. |
+| Reading the rules, the mapping and the catalogs, derating, sorting parts into families, and writing the report or the list of offers | Whole reports and lists are compared with a plain model, for drawn rules, settings and cells of every kind. The rest of the wording of `details` is tested by examples. |
 
 Each family is checked for a required rule as the rules are read. As it runs, the program can open
 only the files that its options name, and can write only `--out`.
