@@ -149,15 +149,17 @@ A synonym matches one spelling, so `n/a` needs its own. A part whose family isn'
 with nothing, and makes the exit code 1.
 
 ## What's proved, and what's tested
-Apart from the first one below, the proofs begin once a cell has been read into numbers. They end
-before the report is written, and cover calls that return, so they don't rule out a crash. These are
+The proofs are about comparing values. Reading the files and writing the report are only tested, so
+a cell that's misread can still lead to a wrong offer. Nor do the proofs rule out a crash. These are
 proved for all values:
-- An attribute gets no value, and so no default, if one of its cells has a `null` synonym, or has no
-  synonym and was recognized as a value that isn't known. Recognizing `N/A` and its like, reading
-  the synonyms from the mapping, and the same rule for the family are only tested.
 - A `fit_within` rule passes exactly when every size that the replacement may have is one that the
-  original may have, and `cover` is the reverse. Numbers are compared without rounding.
-- A missing value never passes a rule, and blocks a required one. An unreadable value always blocks.
+  original may have, and `cover` is the reverse. A size with no tolerance passes neither. Numbers
+  are compared without rounding.
+- A missing value blocks a required rule. An optional rule is skipped, and doesn't count as passed.
+  An unreadable value always blocks.
+- An attribute gets no value, not even a default, if one of its cells has a `null` synonym or was
+  recognized as a value that isn't known. Recognizing `N/A` and its like is only tested, and so is
+  this rule for a part's family.
 - Converting an amount or a tolerance to another unit gives exactly the same quantity, by the units'
   legal definitions in [src/si.stet](src/si.stet).
 - A rating by temperature is the straight line from each listed point to the next, and exists from
@@ -168,21 +170,21 @@ proved for all values:
   needs was there in both parts, and passed. A rule with no approvals lets no word stand in.
 - Parts are equivalent exactly when each can replace the other, and a one-way replacement has the
   right direction. An optional rule that was skipped counts against neither part.
-- Given our parts of a family, the search finds every substitution and near miss, once each, and
-  nothing else. The closest relations come first, then the fewest stand-ins, and then the catalog's
+- Among our parts of a family, the search finds every substitution and near miss, once each, and
+  nothing else. The closest relations come first, then the fewest stand-ins, and then our catalog's
   order decides.
 - A pair's lists of blocking attributes and of unchecked ones are exact.
-- Given our parts of a family, `--offers` chooses one exactly when one can replace theirs. It's the
+- Among our parts of a family, `--offers` chooses one exactly when one can replace theirs. It's the
   first of those in the report's order, whatever `--max-blockers` is, and has the right relation.
 - An offer has one remark for each skipped attribute and each word of ours that stands in, and no
-  others. Their wording and order, and putting the offer and its remarks in a row, are only tested.
+  others. What the remarks say, including the approvals' notes, and their order are only tested.
 
 These are only tested:
 
 | What | How |
 |-|-|
 | Reading numbers, units and tolerances, and working out the limits | Drawn values are written in each notation, with each kind of dash, space and decimal mark, and have to read back exactly. Unclear notations are tested by examples. |
-| Telling that a cell is missing | Each placeholder is put in both catalogs, and has to block. Some are also typed with drawn case, spaces and punctuation. Any other word counts as a value, until a synonym says otherwise. |
+| Telling that a cell is missing | Each placeholder is put in both catalogs, and has to block. Some are also typed with drawn case, spaces, dots, dashes, slashes and brackets. Any other word counts as a value, until a synonym says otherwise. |
 | Joining cells by a pattern | With drawn patterns and units, each number has to keep its own value and unit, or the row be refused. No pattern may give a value to a row with a cell such as `TBD`. |
 | `N/A` and `null` synonyms | Under each kind of default, in either catalog and in the family, no part may be offered, and the run has to be as for `TBD`. |
 | Reading approvals, choosing the best chain, telling of each stand-in in `details`, and `--exact-words` | Chains are compared with a model that lists them all, and so are whole reports, with all that `details` says of stand-ins. Refusals are tested by examples. |
