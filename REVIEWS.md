@@ -76,3 +76,86 @@ Each was tried, and gives no warning. Most look deliberate, but could hurt a use
 - **Part numbers such as `00123`, `-012`, `6205E3` and `12-2` are written as they are,** so a
   customer's spreadsheet may turn them into numbers or dates.
 - **Approvals' notes reach the customer** in `remarks`. That's the open question in NOTES.md.
+
+## 2027-01-09, second review, of commit 975052c
+
+The code is the same as in the review above, so its three bugs are still open.
+
+### What was tried
+- 54,000 pairs of parts with drawn ratings by temperature, derating, `at`, mixed units, patterns and
+  number marks, against a model in exact fractions. The blockers always agreed with it, and so did
+  152,000 ratings and ranges in `details`, with their `~`.
+- About 100 more notations and joined cells by hand, which found bugs 1 and 2.
+- Odd part numbers and headers, which found bugs 3 and 4. Repeated columns and JSON names are
+  refused, and a byte-order mark is fine.
+- A full disk, closed streams, and a run that was killed while it wrote `--out`. No file was harmed.
+- 3,000 families, ratings at 30 temperatures, and catalogs of 50,000 parts whose sizes rarely repeat.
+
+### Bugs, worst first
+
+#### 1. A rating's tolerance is added to its temperature, so the part looks stronger
+The rule is `{"attribute": "p", "must": "meet_or_exceed", "unit": "bar"}`. Their `p` is a column in
+bar, and ours is `{"patterns": ["{p} ±{tol}", "{p}"], "unit": "bar"}`.
+
+    theirs:  no,p                 ours:  no,p,tol
+             T1,10 @ 20 C                K3,10 @ 20 C; 6 @ 100 C,5
+             T3,6 @ 20 to 105 C
+
+- **Right answer:** K3 is unreadable, with a warning and exit code 1, since "a rating by temperature
+  can't have a tolerance" (NOTES.md). `10 ±5 @ 20 C` and a general tolerance are refused in that way.
+  K3 may hold just 5 bar at 20 °C, and has no rating above 100 °C, so it replaces neither (rule 5).
+- **What it did:** K3 is `ours_replaces_theirs` for both, with no remark, no warning and exit code 0.
+  The 5 bar became 5 °C, so K3 is rated up to 105 °C. With `tol` blank, T3 rightly has no offer.
+
+The same happens with the pattern `{p} {tol}` and the cells `10 @ 20 C` and `+0/-4`.
+
+#### 2. `0...005` is read as 0 to 5
+The rule is `{"attribute": "x", "must": "fit_within", "unit": "in"}`, and both columns are in inches.
+Their radial play is `0...005`, which is README.md's `..` between `0` and `.005`. Ours is
+`.010 to .020`.
+
+- **Right answer:** `no_offer`, as for `0 to .005` (rule 1). The cell should be read as that, or be
+  unreadable, as `.001...005` is.
+- **What it did:** It read 0 to 5 in, and offered our part, with no warning and exit code 0. It
+  offers a part of 2 in as well.
+
+#### 3. The customer is offered the part `#REF!`, `NULL` or `-`
+The rule is as in bug 2. Their T is `1 ±.01`. We have two rows of that size, the first with the part
+number `NULL`, and the second with `K`.
+
+- **Right answer:** The run stops with exit code 2, as it does when that cell is empty. NOTES.md says
+  that a blank part number stops the run, and README.md that `NULL` or a dash is a blank.
+- **What it did:** `--offers` gave `T,NULL,equivalent,` in place of K, with no warning and exit code
+  0. The same happens with `-`, `#REF!`, `#N/A`, `N/A` and `TBD`. With a zero-width space, the offer
+  looks empty.
+
+#### 4. A sound catalog is refused if its headings have commas
+This is their catalog, with `"decimal_mark": ","` and a size mapped to the column `d, mm`:
+
+    no;d, mm;C, kN, dyn.
+    6205;25 0/-0,01;14,8
+
+- **Right answer:** It's read. README.md allows semicolons, tabs and bars, and a cell needs no quotes
+  for a comma in such a file. With the heading `C, kN` it is read.
+- **What it did:** It stopped with `there's no column "no"` and exit code 2, and did so with 100 rows
+  too. The message is untrue, and no setting names the separator. Tabs fail likewise, and bars fail
+  even for `no|d, mm|D, mm` over `6205|25 0/-0,01|52`. No wrong offer comes of it.
+
+### For the owner to decide
+Each was tried, and gives no warning.
+- **Deviations in µm with no unit are taken as mm.** Their `25 0/-10` is 15 to 25 mm, so our 20 mm
+  part is offered for it. That's so even with the pattern `{d} mm {tol}` and `"unit": "um"`, which
+  README.md calls "the unit of numbers that have none".
+- **Limits may be any distance apart.** The thread size `3/4-16` is 0.75 to 16 in, so our 2 in part
+  is offered for it.
+- **A synonym that's copied with its cell's trailing space never matches,** and isn't refused. With
+  `{"k.A. ": null}`, two parts whose cells are `k.A. ` are `equivalent`, against rule 7's intent. A
+  synonym also misses a cell that differs only by a no-break space, or by how its `ä` is encoded.
+- **A real code may be a placeholder.** Under an optional rule, their lip type `TBC` is taken for "to
+  be confirmed", so our `SC` is `equivalent`. Its remarks do say that the lip wasn't checked.
+- **Ditto marks can lose a part.** In a tab-separated file where two rows in turn end in a lone `"`,
+  the marks act as quotes, and the second part has no row in `--offers`.
+- **README.md's 30 to 60 s holds only where sizes repeat.** A release took 179 s for two catalogs of
+  50,000 parts with three sizes drawn from 3.00 to 500.00 mm, and 11 s with whole millimeters.
+- **The list has no byte-order mark,** without which the `csv` library says that Excel garbles a
+  part number such as `Ö-1`.
