@@ -1,10 +1,7 @@
 # Notes
 
 ## Open questions about the spec
-- Should the list of `--offers` tell the customer of stand-ins? Its ticket leaves out `details`, and
-  names only skipped attributes for `remarks`. But `details` is where an offer says that it rests on
-  a stand-in, and rule 9 requires that. So for now `remarks` says it too, with the approvals' notes,
-  in the report's words. To leave it out, rule 9 would have to be limited to the full report.
+None.
 
 ## Rules that must always hold
 1. A replacement's whole tolerance range fits within the original's.
@@ -19,7 +16,8 @@
 7. A cell whose synonym is `null` never passes a rule, and no default stands for it.
 8. One word replaces a different one only by an approved chain in that direction, and no part is
    offered until everything that the chain needs has been compared and has passed.
-9. Every offer that rests on a stand-in says so, in the report and in the list of `--offers`.
+9. Every offer that rests on a stand-in says so, with the approvals' notes, in the report and in the
+   list of `--offers`.
 10. With `--exact-words`, every answer is as if the rules listed no approvals.
 11. `--offers` offers a part for one of theirs exactly when the full report has one of ours that can
     replace it, and it offers the first of those.
