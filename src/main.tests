@@ -882,3 +882,62 @@ test "the list is saved by --out, with its cells quoted and safe for a spreadshe
       == [["T,1", "'@sum", "equivalent", "color: not checked"], ["'=cmd()", "", "no_offer", ""]]
   })
 }
+
+// Expects just these offers, and a warning for each of the `unreadable` parts and no other.
+fn expect_offers(theirs: Maker, ours: Maker, rule: Str, offers: [Str], unreadable: [Str]) {
+  var expected: Text = offers_header
+  for row in theirs.rows.lines()[1..] {
+    part = row.cut(',').0
+    expected.add(
+      "{offers.first_where(offer => offer.cut(',').0 == part) else "{part},,no_offer"},\n"
+    )
+  }
+
+  run = compare(theirs, ours, rule, "--offers")
+  expect run.stdout == expected
+  expect run.exit_code == if unreadable.is_empty() { 0 } else { 1 }
+  expect run.stderr.lines().size == unreadable.size + 1
+  expect unreadable.all(part => run.stderr.contains(": {part}: "))
+}
+
+test "deviations that may be in micrometers aren't taken for millimeters" with scenarios {
+  theirs = bores("""
+    T1,50 0/-12
+    T2,50 mm 0/-12
+    T3,50 mm 0/-12 um
+    T4,25 ±1
+    T5,25 ±1.01
+    T6,100 ±2
+    T7,100 ±2.1
+    T8,25 ±2 mm
+    T9,25 ±10%
+    """)
+  ours = bores("K1,40 0/-0.012\nK2,50 0/-0.012\nK3,25 ±0.1\nK4,100 ±0.1\n")
+  offers = [
+    "T3,K2,equivalent",
+    "T4,K3,ours_replaces_theirs",
+    "T6,K4,ours_replaces_theirs",
+    "T8,K3,ours_replaces_theirs",
+    "T9,K3,ours_replaces_theirs",
+  ]
+
+  scenarios.run(main, autostart: false, () => {
+    expect_offers(theirs, ours, bore_rule, offers, ["T1", "T2", "T5", "T7"])
+  })
+}
+
+test "a pattern can say that deviations are in micrometers" with scenarios {
+  theirs = Maker {
+    rows: "no,d,tol\nT1,50,0/-12\nT2,24.9-25.1,0\nT3,25,0/-0.01\n",
+    layout: `"attributes": {"bore": {"patterns": ["{d} {tol}"], "unit": "mm"}}`,
+  }
+
+  ours = Maker {
+    rows: "no,d,tol\nK1,40,0/-12\nK2,8,0/-8\nK3,25,0/-10\n",
+    layout: `"attributes": {"bore": {"patterns": ["{d} mm {tol} um"], "unit": "mm"}}`,
+  }
+
+  scenarios.run(main, autostart: false, () => {
+    expect_offers(theirs, ours, bore_rule, ["T3,K3,equivalent"], ["T1", "T2"])
+  })
+}
