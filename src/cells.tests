@@ -104,6 +104,9 @@ test "an amount" (style: Style, size: Amount, unit: Length, other: Length) {
   }
 }
 
+// The most that a length may stray where its cell doesn't settle what's meant, in picometers.
+fn leeway(size: Int) -> Int { max(picometers_per_mm, size / 50) }
+
 // Tries a size and its tolerance with each way of giving their units.
 fn expect_deviations(style: Style, size: Amount, text: Str, a: Int, b: Int, units: [Length; 3]) {
   [unit, fine, other] = units
@@ -111,9 +114,14 @@ fn expect_deviations(style: Style, size: Amount, text: Str, a: Int, b: Int, unit
   nominal = style.number(size)
   middle = size * unit.nanometers
   (first, second) = (middle + a * unit.nanometers, middle + b * unit.nanometers)
-  expect_range(style, "{nominal}{text}", column_in(unit), first, second)
   expect_range(style, "{nominal}{text}{gap}{unit.symbol}", column_in(unit), first, second)
-  expect_range(style, "{nominal}{gap}{unit.symbol}{text}", column_in(other), first, second)
+  for (bare, column) in [("{nominal}{text}", unit), ("{nominal}{gap}{unit.symbol}{text}", other)] {
+    if max(a.abs(), b.abs()) * unit.nanometers <= leeway(middle) {
+      expect_range(style, bare, column_in(column), first, second)
+    } else {
+      expect style.read(bare, column_in(column)) fails Unreadable { .. }
+    }
+  }
 
   (fine_first, fine_second) = (middle + a * fine.nanometers, middle + b * fine.nanometers)
   both = "{nominal}{gap}{unit.symbol}{text}{gap}{fine.symbol}"
@@ -139,6 +147,21 @@ test "a zero deviation needs no sign" (
 ) {
   text = each(" 0/{style.signed(a)}", " {style.signed(a)}/0", " {style.signed(a)} 0")
   expect_deviations(style, size, text, a, 0, units)
+}
+
+test "a deviation with no unit is read right up to the leeway, and no further" (
+  style: Style,
+  size: Amount,
+  units: [Length; 3],
+) {
+  [unit, _, _] = units
+  a = leeway(size * unit.nanometers) / unit.nanometers + each(0, 1)
+  (text, first, second) = each(
+    (" ±{style.number(a)}", a, -a),
+    (" 0/{style.signed(-a)}", 0, -a),
+    (" {style.signed(a)}/0", a, 0),
+  )
+  expect_deviations(style, size, text, first, second, units)
 }
 
 test "a percentage is of the nominal size" (

@@ -209,3 +209,24 @@ test "a bare deviation doesn't take another cell's unit in a column that has non
   expect read_row(plain, [`{a} {b}/{c}`], "", ["70", "+5", "-10%"]) == :unreadable
   expect has_limits(read_row(plain, [`{a} {b}`], "", ["70", "±10%"]), 63, 77, 1)
 }
+
+type Millimeters = Int where 1 <= it <= 2000
+
+// The maker means micrometers, which the mapping doesn't know.
+test "wherever a size and its bare deviations come from, the limits stay near the size" (
+  nominal: Millimeters,
+  upper: u8,
+  lower: u8,
+) {
+  (pattern, cells): (Text, List<Text>) = each(
+    (`{a}`, ["{nominal} +{upper}/-{lower}"]),
+    (`{a} {b}`, ["{nominal} mm", "+{upper} -{lower}"]),
+    (`{a} mm +{b}/-{c}`, ["{nominal}", "{upper}", "{lower}"]),
+    (`{a} {b} {c}`, ["{nominal}", "mm", "+{upper}/-{lower}"]),
+    (`{a} {b}/{c}`, ["{nominal}", "0 mm", "-{max(upper, lower)}"]),
+    (`{a} ±{b}`, ["{nominal}", "{max(upper, lower)}"]),
+  )
+  value = read_row(size, [pattern], `"unit": "mm"`, cells)
+  widest = Int(max(upper, lower))
+  expect (value is :range(_)) == (widest <= 1 or widest * 50 <= nominal)
+}
