@@ -21,6 +21,7 @@ None.
 10. With `--exact-words`, every answer is as if the rules listed no approvals.
 11. `--offers` offers a part for one of theirs exactly when the full report has one of ours that can
     replace it, and it offers the first of those.
+12. No part is offered on a cell that could mean two things, by the rules that README.md gives.
 
 ## Other rules
 - A blank cell is a missing value, and so is a placeholder, unless a synonym gives it a meaning.
@@ -46,6 +47,8 @@ None.
 - A unit after a pair is for both numbers, as in `-40 to 100 C`, and a bare tolerance is in its
   size's unit. But a bare number is unreadable if joining would give it another cell's unit in place
   of its column's or its pattern's, as with `25.4 mm` and `±.003` in columns of inches.
+- A unit on the first deviation alone doesn't let the second be a large one, so `50 0 mm/-12` is
+  unreadable. A general tolerance may be of any size.
 - In one cell, a bare rating beside one in an unusual unit is unreadable, as `100 bar @ 20 C; 60 @
   120 C` is in a column of MPa. A bare rating in a cell of its own is in its column's unit.
 - One number can't be spread over two cells, so `1` and `1/64` are never joined into `1 1/64`.

@@ -132,6 +132,17 @@ The family takes `column` or `patterns`, and `synonyms`. A numeric cell can hold
 Units: um, mm, cm, m, thou, in, ft; N, daN, kN, kgf, lbf; Pa, kPa, bar, MPa, kgf/cm2, psi; C, F, K;
 rpm; m/s, m/min, ft/s, ft/min; g, kg, oz, lb; Nmm, Nm, lbf-in, lbf-ft; deg.
 
+### Cells that could mean two things
+Such a cell is unreadable: its part is blocked, the cell is reported, and the exit code is 1.
+
+**Deviations that may be in µm.** A length is unreadable if a deviation with no unit comes to more
+than 1 mm and also to more than 2% of the size, as in `50 0/-12` or `50 mm 0/-12`. A unit after the
+pair counts, even from a pattern, but one on the size alone doesn't. So `25 ±1`, `100 ±2`,
+`25 ±2 mm` and `25 ±10%` are read. Within that limit a deviation is in its size's unit, so
+`500 0/-8` is 492 to 500 mm. If a catalog's deviations are in µm, say so in its pattern:
+
+    "bore": {"patterns": ["{d} mm {tol} um"]}
+
 ### Cells with no value
 | The cell | Examples | The synonym that says so | What happens |
 |-|-|-|-|

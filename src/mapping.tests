@@ -84,7 +84,7 @@ test "a general tolerance is accepted only if it means the same in a cell" {
   }
 
   shaft = layouts.ours.fields["seal"][1].quantity else panic("it has a unit")
-  expect rule.are_equal(shaft.read("3"), shaft.read("3 in {tolerance}"))
+  expect rule.are_equal(shaft.read("300"), shaft.read("300 in {tolerance}"))
 }
 
 test "a synonym is text or null, and nothing else" {

@@ -145,11 +145,7 @@ fn is_deviation(term: Term) -> Bool { term.has_sign or term.amount.sign() == 0 }
 
 fn apply_tolerance(nominal: Term, tolerance: Tolerance, in_units: Units) -> Interval {
   match tolerance {
-    :deviations(written_first, written_second) => {
-      (first, second) =
-        share_suffix(written_first, written_second, nominal.unit() else in_units.assumed)
-      apply_deviations(nominal, first, second, in_units)
-    }
+    :deviations(first, second) => apply_deviations(nominal, first, second, in_units)
     :class(class) => {
       limits = class.limits(nominal.level(in_units.assumed, :millimeter))
         else fail Unreadable { reason: "is outside the sizes that have ISO classes here" }
@@ -168,7 +164,14 @@ fn share_suffix(first: Term, second: Term, usual_unit: Unit?) -> (Term, Term) {
   (first.with_suffix_of(second), second.with_suffix_of(first))
 }
 
-fn apply_deviations(nominal: Term, first: Term, second: Term, in_units: Units) -> Interval {
+fn apply_deviations(
+  nominal: Term,
+  written_first: Term,
+  written_second: Term,
+  in_units: Units,
+) -> Interval {
+  (first, second) =
+    share_suffix(written_first, written_second, nominal.unit() else in_units.assumed)
   trailing = second.unit()
   if nominal.suffix is none
       and trailing is some(written)
@@ -180,10 +183,24 @@ fn apply_deviations(nominal: Term, first: Term, second: Term, in_units: Units) -
 
   unit = nominal.unit() else in_units.assumed else trailing
   size = nominal.level(unit, in_units.wanted)
-  Interval.between(
-    size.plus(first.deviation(size, unit, in_units.wanted)),
-    size.plus(second.deviation(size, unit, in_units.wanted)),
-  )
+  a = first.deviation(size, unit, in_units.wanted)
+  b = second.deviation(size, unit, in_units.wanted)
+
+  // Bearing catalogs write "50 0/-12" for 12 µm. Only a unit after the pair is for both numbers.
+  if in_units.wanted.measure == :length and written_second.suffix is none {
+    if is_large_for(size, b, in_units.wanted)
+        or (written_first.suffix is none and is_large_for(size, a, in_units.wanted)) {
+      fail Unreadable { reason: "needs a unit after so large a tolerance, which may be in um" }
+    }
+  }
+
+  Interval.between(size.plus(a), size.plus(b))
+}
+
+// Whether a difference is more than 1 mm, and also more than 2% of the size. Both are in `unit`.
+fn is_large_for(size: Number, difference: Number, unit: Unit) -> Bool {
+  size.abs().times(Number(2, 100)).is_below(difference.abs())
+    and units.convert_difference(Number(1), :millimeter, unit).is_below(difference.abs())
 }
 
 // Whether a nominal value with no unit is surely in the unit of its tolerance. In a column of

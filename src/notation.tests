@@ -87,7 +87,7 @@ test "one size in two units, or a tolerance alone, isn't a range" {
 test "a date, or a number with several points, isn't a size with two deviations" {
   text = each("2027-01-02", "25-47-12", "1.000.000.000", "25.4.0.0", "25 0.0.0")
   expect meaning(text) fails Unreadable { .. }
-  expect meaning(each("25 -1 -2", "25-1/-2", "25-1.0-2.0")) == "23 to 24"
+  expect meaning(each("25 -1 -2 mm", "25-1/-2 mm", "25-1.0-2.0 mm")) == "23 to 24"
 }
 
 test "what's unclear is still refused with another space, or with its unit" {
@@ -95,8 +95,9 @@ test "what's unclear is still refused with another space, or with its unit" {
   expect meaning(each("2027-01-02 mm", "25 - 47 - 12", "1  000 000")) fails Unreadable { .. }
 }
 
+// In a column of micrometers, where none of these tests' deviations is large enough to need a unit.
 fn meaning_if_any(text: Str) -> Text? {
-  meaning(text) catch Unreadable(_) { none }
+  meaning(text, :micrometer, :micrometer) catch Unreadable(_) { none }
 }
 
 test "wider spaces, a diameter sign or the column's unit never give a cell another meaning" {
@@ -110,7 +111,7 @@ test "wider spaces, a diameter sign or the column's unit never give a cell anoth
     expect widened is none or widened == expected
   }
 
-  expect meaning_if_any("Ø{text}") == expected and meaning_if_any("{text} mm") == expected
+  expect meaning_if_any("Ø{text}") == expected and meaning_if_any("{text} um") == expected
 }
 
 test "a unit on the first of two numbers isn't taken to be the second's, against the usual one" {
@@ -119,11 +120,21 @@ test "a unit on the first of two numbers isn't taken to be the second's, against
   expect meaning(each("-40 C to 212", "-40 C to 0"), :fahrenheit, :celsius) fails unclear
   expect meaning(each("25 mm +20 um/0", "25 +0.02 mm/-0", "25 mm to 25.02")) == "25 to 25.02"
   expect meaning(each("1 in to 2", "1 +1 in/-0"), none) == "25.4 to 50.8"
-  expect meaning("1 in +0.1 in/-0.1") == "22.86 to 27.94"
+  expect meaning("1 in +0.1 in/-0.01") == "25.146 to 27.94"
 }
 
 test "a size isn't taken to be in micrometers because its tolerance is" {
   expect meaning(each("25 0/-10 um", "1 ±2 thou"), none) fails Unreadable { .. }
+}
+
+test "only a length's large deviation needs a unit, which is its own or comes after the pair" {
+  expect meaning(each("50 0 mm/-12", "1 in +0.1 in/-0.1", "1 in ±1/16", "0 ±2")) fails Unreadable {
+    ..,
+  }
+
+  expect meaning(each("50 -12 mm/0", "50 -12/0 mm", "50 0/-24%")) == "38 to 50"
+  expect meaning("-100 ±2") == "-102 to -98"
+  expect meaning("50 0/-12", :newton, :newton) == "38 to 50"
 }
 
 test "what isn't a length is refused" {

@@ -52,6 +52,7 @@ test "a general tolerance applies where a cell has none, and keeps its own unit"
   expect are_alike(width("±100 um").read("7"), range("6.9", "7.1"))
   expect are_alike(width("±0.1 mm").read("1 in"), range("25.3", "25.5"))
   expect are_alike(width(each("+100/-200 um", "+0.1 mm/-0.2")).read("7"), range("6.8", "7.1"))
+  expect are_alike(width(each("+2/-3 mm", "+2 mm/-3")).read("7"), range("4", "9"))
   expect are_alike(width("h11").read("40"), range("39.84", "40"))
   expect are_alike(width("±0.1 mm").read("7 ±0.3"), range("6.7", "7.3"))
   expect width(each("±0.1", "0.1 mm", "±1 N", "+100 um/-200")) fails Unreadable { .. }
