@@ -941,3 +941,41 @@ test "a pattern can say that deviations are in micrometers" with scenarios {
     expect_offers(theirs, ours, bore_rule, ["T3,K3,equivalent"], ["T1", "T2"])
   })
 }
+
+test "limits and a deviation, or three sizes, aren't a size and its deviations" with scenarios {
+  theirs = bores("""
+    T1,20-22 +0.2
+    T2,25-47-7.5 mm
+    T3,20 - 22 +0.2 mm
+    T4,25-0.02/-0.04
+    T5,25 -0.02 -0.04
+    T6,20-22
+    T7,1-1/4 in ±1/64 in
+    """)
+  ours = bores("K1,8 ±0.1\nK2,24.96 to 24.98\nK3,21 ±0.1\nK4,31.75 ±0.1\n")
+  offers = [
+    "T4,K2,equivalent",
+    "T5,K2,equivalent",
+    "T6,K3,ours_replaces_theirs",
+    "T7,K4,ours_replaces_theirs",
+  ]
+
+  scenarios.run(main, autostart: false, () => {
+    expect_offers(theirs, ours, bore_rule, offers, ["T1", "T2", "T3"])
+  })
+}
+
+test "a range of temperatures and a peak aren't a temperature and its deviations" with scenarios {
+  layout = `"attributes": {"x": {"column": "x", "unit": "C"}}`
+  theirs = Maker {
+    rows: "no,x\nT1,-30 +100 +120\nT2,-30 +100/+120 C\nT3,100 +10/-5 C\nT4,100 ±10 C\nT5,-30/+100\n",
+    layout,
+  }
+
+  ours = Maker { rows: "no,x\nK1,0 to 90\nK2,-30 to 110\n", layout }
+  cover_rule = `{"attribute": "x", "must": "cover", "unit": "C"}`
+  offers = ["T4,K2,ours_replaces_theirs", "T5,K2,ours_replaces_theirs"]
+  scenarios.run(main, autostart: false, () => {
+    expect_offers(theirs, ours, cover_rule, offers, ["T1", "T2", "T3"])
+  })
+}
