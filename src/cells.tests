@@ -135,8 +135,36 @@ test "a tolerance to both sides" (style: Style, size: Amount, play: Amount, unit
 }
 
 test "two deviations" (style: Style, size: Amount, a: Deviation, b: Deviation, units: [Length; 3]) {
-  text = "{style.gap.space}{style.signed(a)}{each("/", " / ", " ")}{style.signed(b)}"
-  expect_deviations(style, size, text, a, b, units)
+  joint = each("/", " / ", " ")
+
+  // Without a slash, a minus sign that touched the size would be the dash of two limits.
+  gap = if style.gap == :nothing and a < 0 and joint == " " { " " } else { style.gap.space }
+  expect_deviations(style, size, "{gap}{style.signed(a)}{joint}{style.signed(b)}", a, b, units)
+}
+
+test "a dash that may join two limits begins a tolerance only with a slash, in any unit" (
+  style: Style,
+  numbers: [Amount; 2],
+  last: Deviation,
+  unit: Unit,
+) {
+  (gap, minus) = (style.gap.space, style.minus.sign)
+  column = Quantity { units: Units { assumed: unit, wanted: unit }, is_rating: false }
+  first = style.number(numbers[0]) + each("", " {unit.symbol()}")
+  limits = first + each("{minus}{gap}", " {minus} ") + style.number(numbers[1])
+  third = "{style.signed(last)} {unit.symbol()}"
+  for cell in [
+    "{limits}{gap}{third}",
+    "{limits} 0",
+    "{limits} {minus} {style.number(last.abs())}",
+  ] {
+    expect style.read(cell, column) fails Unreadable { .. }
+  }
+
+  if unit.measure != :temperature {
+    value = style.read("{limits}{gap}/{gap}{third}", column)
+    expect has_limits(value, numbers[0] - numbers[1], numbers[0] + last, 1000)
+  }
 }
 
 test "a zero deviation needs no sign" (
@@ -257,7 +285,6 @@ test "temperatures, on both sides of zero" (style: Style, ends: [Reading; 2], sc
     "{style.number(cold)} {style.minus.sign} {style.signed(hot)}",
     "{style.signed(cold)}..{style.signed(hot)}",
     "{style.signed(cold)}/{style.signed(hot)}",
-    "{style.number(cold)} +{style.number(hot - cold)}/{style.minus.sign}0",
   )
   bare = style.read(span, temperatures_in(scale))
   expect has_limits(bare, scale.level(cold), scale.level(hot), 9000)
@@ -265,6 +292,32 @@ test "temperatures, on both sides of zero" (style: Style, ends: [Reading; 2], sc
   labeled = "{style.number(cold)} to {style.number(hot)}{style.gap.space}{scale.symbol}"
   value = style.read(labeled, temperatures_in(other))
   expect has_limits(value, scale.level(cold), scale.level(hot), 9000)
+}
+
+test "a temperature may have a tolerance to both sides, but never two deviations" (
+  style: Style,
+  readings: [Reading; 3],
+  play: Amount,
+  scale: Scale,
+) {
+  [middle, a, b] = readings
+  unit = each("", "{style.gap.space}{scale.symbol}")
+  sign = each("±", "+/{style.minus.sign}", "+{style.minus.sign}")
+  value =
+    style.read("{style.number(middle)} {sign}{style.number(play)}{unit}", temperatures_in(scale))
+  expect has_limits(value, scale.level(middle - play), scale.level(middle + play), 9000)
+
+  for joint in ["/", " / ", " "] {
+    for (first, second) in [(a, b), (a, 0), (play, -play)] {
+      cell = "{style.number(middle)} {style.signed(first)}{joint}{style.signed(second)}"
+      expect style.read(cell + unit, temperatures_in(scale)) fails Unreadable { .. }
+      expect style.read("10 @ {cell} {scale.symbol}", pressures()) fails Unreadable { .. }
+    }
+  }
+}
+
+fn pressures() -> Quantity {
+  Quantity { units: Units { assumed: :bar, wanted: :bar }, is_rating: true }
 }
 
 type Label = bare | bar | mpa
@@ -296,7 +349,7 @@ test "ratings by temperature" (style: Style, start: Reading, scale: Scale, entri
     reading += entry.rise
   }
 
-  column = Quantity { units: Units { assumed: :bar, wanted: :bar }, is_rating: true }
+  column = pressures()
 
   // Beside a rating in MPa, a bare one may be in either unit, unless it has a cell of its own.
   var values = List<Value>()
