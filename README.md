@@ -143,6 +143,11 @@ pair counts, even from a pattern, but one on the size alone doesn't. So `25 ±1`
 
     "bore": {"patterns": ["{d} mm {tol} um"]}
 
+**Three numbers.** A dash that touches the first amount, or has space on both sides, begins a
+tolerance only if a slash separates the deviations. So `20-22 +0.2` and `25-47-7.5` are unreadable,
+but `25-0.02/-0.04` and `25 -0.02 -0.04` are read. In a catalog, a temperature can't have two
+deviations, since `-30 +100/+120 C` is a range and a peak. `100 ±10 C` is read.
+
 ### Cells with no value
 | The cell | Examples | The synonym that says so | What happens |
 |-|-|-|-|

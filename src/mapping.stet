@@ -122,7 +122,7 @@ fn Entry.to_quantity(self, wanted: Unit, for_rule: Rule) -> Quantity {
     }
 
     factors = Units { assumed: none, wanted: :number }
-    numeric.derating = invalid.reading(text, () => notation.read_points(text, factors))
+    numeric.derating = invalid.reading(text, () => notation.read_points(text, factors, :setting))
   }
 
   numeric

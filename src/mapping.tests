@@ -93,3 +93,22 @@ test "a synonym is text or null, and nothing else" {
   synonyms = each(`{"k.A.": 0}`, `{"k.A.": false}`, `{"k.A.": null, "k.A.": ""}`, "null")
   expect refusal(`"Compound"`, `"Compound", "synonyms": ` + synonyms).contains("synonyms")
 }
+
+// Reads a cell of a temperature that's mapped with this setting.
+fn read_temperature(cell: Str, setting: Str) -> rule.Value {
+  rules = rulebook.parse(`{"seal": [{"attribute": "t", "must": "meet_or_exceed", "unit": "C"}]}`)
+  layout = `{"part": "No", "attributes": {"t": {"column": "t", "unit": "C", ` + setting + "}}}"
+  layouts = parse(`{"theirs": ` + layout + `, "ours": ` + layout + "}", rules)
+  (layouts.ours.fields["seal"][0].quantity else panic("it has a unit")).read(cell)
+}
+
+test "a setting may give a temperature a tolerance that a cell can't" {
+  general = read_temperature(
+    "100",
+    each(`"general_tolerance": "+10/-5 C"`, `"general_tolerance": "-5 +10 C"`),
+  )
+  expect general is :range(limits) and limits.text() == "95 to 110"
+
+  derated = read_temperature("100", `"derating": "1 @ 20 +5/-5 C"`)
+  expect derated is :curve(rating) and rating.span.text() == "15 to 25"
+}

@@ -14,19 +14,21 @@ pub type Amount = single(Number) | range(Interval)
 pub data Units { assumed: Unit?, wanted: Unit }
 
 // The two deviations may come in either order.
-pub type Tolerance = deviations(Term, Term) | class(iso286.Class)
+pub type Tolerance = deviations(Term, Term, Joint) | class(iso286.Class)
+
+// How two deviations are written: "±0.1", "+0.1/-0.1" or "+0.1 -0.1".
+pub type Joint = plus_minus | slash | no_slash
+
+// Where a text is written. A setting, in the rules or the mapping, is in the user's own words.
+pub type Place = cell | setting
 
 // `general` is the tolerance of a number that's written without one.
-pub fn read_amount(text: Str, in_units: Units, general: Tolerance? = none) -> Amount {
+pub fn read_amount(text: Str, in_units: Units, place: Place, general: Tolerance? = none) -> Amount {
   plain_text = plain(text)
   measure = in_units.wanted.measure
   var scanner = scan.new(plain_text.trim())
   _ = scanner.eat_token("Ø") or scanner.eat_token("⌀")
   first = terms.eat(edit scanner, measure) else fail Unreadable { reason: "isn't a number" }
-  if is_like_a_date(scanner, first, measure) {
-    fail Unreadable { reason: "may be a date, or three sizes" }
-  }
-
   if is_finished(scanner) {
     tolerance = general else return :single(first.level(in_units.assumed, in_units.wanted))
     nominal = first.with_unit(in_units.assumed, in_units.wanted)
@@ -34,6 +36,7 @@ pub fn read_amount(text: Str, in_units: Units, general: Tolerance? = none) -> Am
   }
 
   if parse_tolerance(scanner.rest, measure) is some(tolerance) {
+    refuse_unclear_tolerance(tolerance, scanner, measure, place)
     return :range(apply_tolerance(first, tolerance, in_units))
   }
 
@@ -46,8 +49,8 @@ pub fn plain(text: Str) -> Text {
 }
 
 // Reads a temperature or a span of them, which has to have its unit, into °C.
-pub fn read_temperatures(text: Str) -> Interval {
-  match read_amount(text, Units { assumed: none, wanted: :celsius }) {
+pub fn read_temperatures(text: Str, place: Place) -> Interval {
+  match read_amount(text, Units { assumed: none, wanted: :celsius }, place) {
     :single(temperature) => Interval.point(temperature)
     :range(span) => span
   }
@@ -58,27 +61,27 @@ pub fn read_general_tolerance(text: Str, in_units: Units) -> Tolerance {
   wanted = in_units.wanted
   tolerance = parse_tolerance(text, wanted.measure)
     else fail Unreadable { reason: "isn't a tolerance of {wanted.measure.noun}" }
-  :deviations(written_first, written_second) = tolerance else return tolerance
+  :deviations(written_first, written_second, joint) = tolerance else return tolerance
   (first, second) = share_suffix(written_first, written_second, in_units.assumed)
   for term in [first, second] { _ = term.deviation(Number(0), none, wanted) }
-  :deviations(first, second)
+  :deviations(first, second, joint)
 }
 
 // Reads ratings at rising temperatures, such as "10 bar @ -20 to 80 C; 6 bar @ 120 C".
-pub fn read_points(text: Str, in_units: Units) -> List<Point> {
+pub fn read_points(text: Str, in_units: Units, place: Place) -> List<Point> {
   var points = List<Point>(), written_units = List<Unit?>()
   for entry in text.split(';') {
     (amount, some(temperatures)) = entry.cut('@')
       else fail Unreadable { reason: "has a rating with no temperature" }
 
-    :single(rating) = read_amount(amount, in_units)
+    :single(rating) = read_amount(amount, in_units, place)
       else fail Unreadable { reason: "has a range where one rating belongs" }
 
     for found in terms.find_all(plain(amount), in_units.wanted.measure) {
       written_units.push(found.term.unit())
     }
 
-    span = read_temperatures(temperatures)
+    span = read_temperatures(temperatures, place)
     if points.last() is some(last) and span.low.is_at_most(last.temperature) {
       fail Unreadable { reason: "doesn't list its temperatures from cold to hot" }
     }
@@ -96,14 +99,25 @@ pub fn read_points(text: Str, in_units: Units) -> List<Point> {
   points
 }
 
-// A spreadsheet turns "1/2" into "2027-01-02", which isn't 2027 with deviations of -1 and -2.
-fn is_like_a_date(scanner: Scanner, first: Term, measure: Measure) -> Bool {
-  var ahead = copy scanner, parts: List<Term> = [first]
-  while not is_at_a_minus_sign(ahead) and ahead.eat_token("-") {
-    parts.push(terms.eat(edit ahead, measure) else return false)
+// Refuses what reads as a tolerance, but may be something else. The scanner is at its start.
+fn refuse_unclear_tolerance(
+  tolerance: Tolerance,
+  scanner: Scanner,
+  measure: Measure,
+  place: Place,
+) {
+  :deviations(_, _, joint) = tolerance else return
+
+  // As in "2027-01-02", which a spreadsheet makes of "1/2", or in "25-47-7.5" or "20-22 +0.2".
+  is_at_a_dash = scanner.rest.trim_start().starts_with("-") and not is_at_a_minus_sign(scanner)
+  if is_at_a_dash and joint != :slash {
+    fail Unreadable { reason: "may be a date, or three sizes, or limits and a deviation" }
   }
 
-  parts.size == 3 and parts.all(part => part.form == :whole and not part.has_sign)
+  // As in "-30 +100/+120".
+  if measure == :temperature and place != :setting and joint != :plus_minus {
+    fail Unreadable { reason: "may be a range of temperatures and a peak" }
+  }
 }
 
 // A dash with space before it and none after belongs to the number that follows.
@@ -128,24 +142,24 @@ fn parse_tolerance(text: Str, measure: Measure) -> Tolerance? {
   if scanner.eat_token("±") or scanner.eat_token("+/-") or scanner.eat_token("+-") {
     size = try terms.eat(edit scanner, measure)
     if size.has_sign or not is_finished(scanner) { return none }
-    return :deviations(size, Term { ..size, amount: size.amount.negated() })
+    return :deviations(size, Term { ..size, amount: size.amount.negated() }, :plus_minus)
   }
 
   // "1 000 000" is a million, and not 1 with two deviations of zero.
   if after_space(text) is some(after) and after.starts_with("00") { return none }
 
   first = try terms.eat(edit scanner, measure)
-  _ = scanner.eat_token("/")
+  joint: Joint = if scanner.eat_token("/") { :slash } else { :no_slash }
   second = try terms.eat(edit scanner, measure)
   if not (is_deviation(first) and is_deviation(second) and is_finished(scanner)) { return none }
-  :deviations(first, second)
+  :deviations(first, second, joint)
 }
 
 fn is_deviation(term: Term) -> Bool { term.has_sign or term.amount.sign() == 0 }
 
 fn apply_tolerance(nominal: Term, tolerance: Tolerance, in_units: Units) -> Interval {
   match tolerance {
-    :deviations(first, second) => apply_deviations(nominal, first, second, in_units)
+    :deviations(first, second, _) => apply_deviations(nominal, first, second, in_units)
     :class(class) => {
       limits = class.limits(nominal.level(in_units.assumed, :millimeter))
         else fail Unreadable { reason: "is outside the sizes that have ISO classes here" }

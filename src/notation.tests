@@ -1,6 +1,6 @@
 // Reads a cell from a column in `assumed`, and writes what it means in `wanted`.
 fn meaning(text: Str, assumed: Unit? = :millimeter, wanted: Unit = :millimeter) -> Text {
-  match read_amount(text, Units { assumed, wanted }) {
+  match read_amount(text, Units { assumed, wanted }, :cell) {
     :single(amount) => "just {amount.text()}"
     :range(limits) => limits.text()
   }
@@ -85,9 +85,14 @@ test "one size in two units, or a tolerance alone, isn't a range" {
 }
 
 test "a date, or a number with several points, isn't a size with two deviations" {
-  text = each("2027-01-02", "25-47-12", "1.000.000.000", "25.4.0.0", "25 0.0.0")
+  text = each("2027-01-02", "25-47-12", "25-1.0-2.0 mm", "1.000.000.000", "25.4.0.0", "25 0.0.0")
   expect meaning(text) fails Unreadable { .. }
-  expect meaning(each("25 -1 -2 mm", "25-1/-2 mm", "25-1.0-2.0 mm")) == "23 to 24"
+  expect meaning(each("25 -1 -2 mm", "25-1/-2 mm")) == "23 to 24"
+}
+
+test "a fraction's slash doesn't separate two deviations" {
+  expect meaning("1/4-1/2 +1/64 in", :inch) fails Unreadable { .. }
+  expect meaning(each("1/2-1/4/+0 in", "1/2 -1/4 +0 in"), :inch) == "6.35 to 12.7"
 }
 
 test "what's unclear is still refused with another space, or with its unit" {

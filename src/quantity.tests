@@ -40,8 +40,11 @@ test "a bare rating isn't put in its column's unit when the rest of its list has
 }
 
 test "a derating table turns a plain rating into a curve, and leaves a curve alone" {
-  factors =
-    notation.read_points("1 @ 0 to 120 C; 0.9 @ 200 C", Units { assumed: none, wanted: :number })
+  factors = notation.read_points(
+    "1 @ 0 to 120 C; 0.9 @ 200 C",
+    Units { assumed: none, wanted: :number },
+    :setting,
+  )
   derated = Quantity { ..pressure(), derating: factors }
   expect are_alike(derated.read("2"), rated([(0, 20), (120, 20), (200, 18)]))
   expect are_alike(derated.read("2 @ 200 C"), rated([(200, 20)]))

@@ -100,3 +100,10 @@ test "an approval's misspelled setting isn't skipped" {
   expect refusal(lip_rules(`{"use": "a", "for": "b", "need": ["speed"]}`)).contains("need")
   expect refusal(lip_rules(`{"use": "a"}`)).contains("for")
 }
+
+test "a rule's temperature may have two deviations, unless they may be limits" {
+  entry = `{"attribute": "p", "must": "not_exceed", "unit": "bar", "at": "100 +10/-5 C"}`
+  [pressure] = parse(`{"seal": [` + entry + "]}")["seal"] else panic("there's one rule")
+  expect pressure.service_temperatures.map(span => span.text()) == "95 to 110"
+  expect refusal(entry.replace("100 +10/-5", "20-80 +5")).ends_with("limits and a deviation")
+}
