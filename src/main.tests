@@ -979,3 +979,20 @@ test "a range of temperatures and a peak aren't a temperature and its deviations
     expect_offers(theirs, ours, cover_rule, offers, ["T1", "T2", "T3"])
   })
 }
+
+test "a rating's tolerance isn't taken for its temperature's" with scenarios {
+  theirs = Maker {
+    rows: "no,x\nT1,10 @ 20 C\nT2,6 @ 20 to 105 C\nT3,7 @ 20 C ±5\nT4,7 @ 20 ±5 C\n",
+    layout: `"attributes": {"x": {"column": "x", "unit": "bar"}}`,
+  }
+
+  ours = Maker {
+    rows: "no,p,tol\nK3,10 @ 20 C; 6 @ 100 C,5\nK4,8 @ 0 to 100 C,\n",
+    layout: `"attributes": {"x": {"patterns": ["{p} ±{tol}", "{p}"], "unit": "bar"}}`,
+  }
+
+  pressure_rule = `{"attribute": "x", "must": "meet_or_exceed", "unit": "bar"}`
+  scenarios.run(main, autostart: false, () => {
+    expect_offers(theirs, ours, pressure_rule, ["T4,K4,ours_replaces_theirs"], ["T3", "K3"])
+  })
+}
