@@ -230,3 +230,30 @@ test "wherever a size and its bare deviations come from, the limits stay near th
   widest = Int(max(upper, lower))
   expect (value is :range(_)) == (widest <= 1 or widest * 50 <= nominal)
 }
+
+table Degrees | symbol: Str {
+  celsius     | "C"
+  fahrenheit  | "°F"
+  kelvin      | "K"
+}
+
+// The tolerance goes with any of the listed ratings, in the same cell or in one of its own.
+test "a tolerance widens a rating's temperatures only if it's in degrees" (
+  rating: Amount,
+  play: Amount,
+  degrees: Degrees,
+  is_listed_first: Bool,
+) {
+  (before, after) = if is_listed_first { ("", "; 1 @ 9000 C") } else { ("1 @ -9000 C; ", "") }
+  rated = "{before}{rating} @ 300 {degrees.symbol}"
+  unit = each("", " bar", "%", " {degrees.symbol}")
+  sign = each("±", "+/-", "+0/-")
+  is_in_degrees = unit == " {degrees.symbol}" and sign != "+0/-"
+  for value in [
+    read_row(pressure, [`{a}`], `"unit": "bar"`, ["{rated} {sign}{play}{unit}{after}"]),
+    read_row(pressure, [`{a} {b}` + after], `"unit": "bar"`, [rated, "{sign}{play}{unit}"]),
+    read_row(pressure, [`{a} ` + sign + `{b}` + unit + after], `"unit": "bar"`, [rated, "{play}"]),
+  ] {
+    if is_in_degrees { expect value is :curve(_) } else { expect value == :unreadable }
+  }
+}
