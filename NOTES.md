@@ -50,7 +50,8 @@ None.
 - A unit on the first deviation alone doesn't let the second be a large one, so `50 0 mm/-12` is
   unreadable. A general tolerance may be of any size.
 - A temperature in a catalog can't have two deviations after `@` either. One in `at`, `derating` or
-  `general_tolerance` can, but an unclear dash there, as in `20-80 +5 C`, stops the run.
+  `general_tolerance` can, and `1 @ 20 C ±5` is read in `derating`. But an unclear dash in a setting,
+  as in `20-80 +5 C`, stops the run.
 - In one cell, a bare rating beside one in an unusual unit is unreadable, as `100 bar @ 20 C; 60 @
   120 C` is in a column of MPa. A bare rating in a cell of its own is in its column's unit.
 - One number can't be spread over two cells, so `1` and `1/64` are never joined into `1 1/64`.

@@ -148,6 +148,10 @@ tolerance only if a slash separates the deviations. So `20-22 +0.2` and `25-47-7
 but `25-0.02/-0.04` and `25 -0.02 -0.04` are read. In a catalog, a temperature can't have two
 deviations, since `-30 +100/+120 C` is a range and a peak. `100 ±10 C` is read.
 
+**A tolerance after `@`** is the temperature's only if a unit of temperature follows it, in one cell
+or several. So `10 @ 20 ±5 C` is read, but `10 @ 20 C ±5` is unreadable, since a rating by
+temperature can't have a tolerance of its own.
+
 ### Cells with no value
 | The cell | Examples | The synonym that says so | What happens |
 |-|-|-|-|

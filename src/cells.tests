@@ -307,6 +307,12 @@ test "a temperature may have a tolerance to both sides, but never two deviations
     style.read("{style.number(middle)} {sign}{style.number(play)}{unit}", temperatures_in(scale))
   expect has_limits(value, scale.level(middle - play), scale.level(middle + play), 9000)
 
+  rated = "10 @ {style.number(middle)} {sign}{style.number(play)} {scale.symbol}"
+  expect_curve(style.read(rated, pressures()), [
+    (scale.level(middle - play), 10_000),
+    (scale.level(middle + play), 10_000),
+  ])
+
   for joint in ["/", " / ", " "] {
     for (first, second) in [(a, b), (a, 0), (play, -play)] {
       cell = "{style.number(middle)} {style.signed(first)}{joint}{style.signed(second)}"

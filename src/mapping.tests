@@ -109,6 +109,7 @@ test "a setting may give a temperature a tolerance that a cell can't" {
   )
   expect general is :range(limits) and limits.text() == "95 to 110"
 
-  derated = read_temperature("100", `"derating": "1 @ 20 +5/-5 C"`)
+  derated =
+    read_temperature("100", each(`"derating": "1 @ 20 +5/-5 C"`, `"derating": "1 @ 20 C ±5"`))
   expect derated is :curve(rating) and rating.span.text() == "15 to 25"
 }

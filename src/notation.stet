@@ -20,7 +20,7 @@ pub type Tolerance = deviations(Term, Term, Joint) | class(iso286.Class)
 pub type Joint = plus_minus | slash | no_slash
 
 // Where a text is written. A setting, in the rules or the mapping, is in the user's own words.
-pub type Place = cell | setting
+pub type Place = cell | cell_of_ratings | setting
 
 // `general` is the tolerance of a number that's written without one.
 pub fn read_amount(text: Str, in_units: Units, place: Place, general: Tolerance? = none) -> Amount {
@@ -106,7 +106,7 @@ fn refuse_unclear_tolerance(
   measure: Measure,
   place: Place,
 ) {
-  :deviations(_, _, joint) = tolerance else return
+  :deviations(_, last, joint) = tolerance else return
 
   // As in "2027-01-02", which a spreadsheet makes of "1/2", or in "25-47-7.5" or "20-22 +0.2".
   is_at_a_dash = scanner.rest.trim_start().starts_with("-") and not is_at_a_minus_sign(scanner)
@@ -117,6 +117,11 @@ fn refuse_unclear_tolerance(
   // As in "-30 +100/+120".
   if measure == :temperature and place != :setting and joint != :plus_minus {
     fail Unreadable { reason: "may be a range of temperatures and a peak" }
+  }
+
+  // In "10 @ 20 C ±5", the 5 may be the rating's.
+  if measure == :temperature and place == :cell_of_ratings and last.unit() is none {
+    fail Unreadable { reason: "has a tolerance after @ that may not be the temperature's" }
   }
 }
 

@@ -23,7 +23,7 @@ pub fn Quantity.read(self, text: Str) -> Value {
       fail Unreadable { reason: "depends on temperature, so it can't take the general tolerance" }
     }
 
-    return curve_through(notation.read_points(text, @units, :cell))
+    return curve_through(notation.read_points(text, @units, :cell_of_ratings))
   }
 
   match notation.read_amount(text, @units, :cell, @general_tolerance) {
