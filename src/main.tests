@@ -996,3 +996,48 @@ test "a rating's tolerance isn't taken for its temperature's" with scenarios {
     expect_offers(theirs, ours, pressure_rule, ["T4,K4,ours_replaces_theirs"], ["T3", "K3"])
   })
 }
+
+test "two catalogs don't agree on a placeholder that has punctuation" with scenarios {
+  cells = [
+    `N\A`,
+    "TBD!",
+    `"N/A,"`,
+    "'N/A",
+    `"""N/A"""`,
+    "“TBD”",
+    "on request!",
+    "'-",
+    "#Н/Д",
+    "#I/T",
+    "#2",
+    "+",
+    "#B",
+    "TBD:",
+  ]
+
+  var their_rows = "no,x\n", our_rows = "no,x\n"
+  for i, cell in cells {
+    their_rows.add("T{i + 1},{cell}\n")
+    our_rows.add("K{i + 1},{cell}\n")
+  }
+
+  layout = `"attributes": {"x": {"column": "x", "synonyms": {"#B": "brass"}}}`
+  (theirs, ours) = (Maker { rows: their_rows, layout }, Maker { rows: our_rows, layout })
+  offers = ["T11,K11,equivalent", "T12,K12,equivalent", "T13,K13,equivalent"]
+  scenarios.run(main, autostart: false, () => {
+    expect_offers(theirs, ours, `{"attribute": "x", "must": "equal"}`, offers, [])
+  })
+}
+
+test "a dash with punctuation takes the general tolerance, and no other mark does" with scenarios {
+  theirs = bores_and_tolerances("T1,25,'-\nT2,25,TBD!\nT3,25,+\nT4,25,#I/T\n")
+  scenarios.run(main, autostart: false, () => {
+    expect_offers(
+      theirs,
+      bores("K1,25 ±0.1\n"),
+      bore_rule,
+      ["T1,K1,equivalent"],
+      ["T2", "T3", "T4"],
+    )
+  })
+}
