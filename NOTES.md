@@ -6,9 +6,10 @@ None.
 ## Rules that must always hold
 1. A replacement's whole tolerance range fits within the original's.
 2. No rounding ever decides a match: 1 in is 25.4 mm, and the last digit counts.
-3. A missing required value never counts as a pass, and nor does a value that can't be read. No
-   default stands for a value that a catalog says isn't known, and no comparison is left out of a
-   required rule because of one. `N/A` says that, unless a synonym gives it a meaning.
+3. A missing required value never counts as a pass, however it's punctuated, and nor does a value
+   that can't be read. No default stands for a value that a catalog says isn't known, and no
+   comparison is left out of a required rule because of one. `N/A` says that, unless a synonym gives
+   it a meaning.
 4. Parts are called equivalent only when each can replace the other.
 5. A replacement is never weaker than the original, at any temperature that's compared.
 6. Without `--offers`, every substitution and near miss is listed, with exactly the attributes that
@@ -25,7 +26,11 @@ None.
 
 ## Other rules
 - A blank cell is a missing value, and so is a placeholder, unless a synonym gives it a meaning.
-  A placeholder's case, spaces and punctuation don't matter, so `n/a.` and `N-A` are `N/A`.
+  A placeholder's case, spaces and punctuation don't matter, so `n/a.` and `N-A` are `N/A`. The
+  symbols `` ` ´ ^ ~ | = $ < > `` count as punctuation, but `+` doesn't, so `Na+` is a value.
+- A cell of punctuation alone is a blank if it has a dash, a dot, a slash or `_`, as `"..."` does,
+  and isn't known if it has `?`, `*` or `#`, or is a ditto mark between dashes, such as `-"-`. Empty
+  brackets are a blank. Any other, such as `!` or `"`, is a value.
 - `NULL`, `NaN`, `not applicable`, `not specified`, `unspecified` or any dash is like a blank:
   beside other cells, the row takes the pattern without it, and a general tolerance applies.
 - `N/A`, `TBD`, `unknown`, `on request`, `?`, `*` or a spreadsheet's error says that the value isn't

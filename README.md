@@ -158,6 +158,10 @@ temperature can't have a tolerance of its own.
 | Is a blank: there's nothing to list | empty, a dash, `NULL`, `NaN`, `not applicable`, `not specified` | `""` | The row takes the pattern without it, so a default such as the general tolerance may apply. |
 | Has a value that isn't known | `N/A`, `TBD`, `on request`, `?`, `#REF!` | `null` | No default applies. The attribute is unreadable if another of its cells is filled in, and otherwise it's missing. |
 
+No punctuation hides one of these, so `N\A`, `"N/A"` and `TBD!` aren't known, and `'-` is a dash. Nor
+is a cell known if it begins with `#` and has no digit, like a spreadsheet's error in any language.
+`#2` is a word, and so are other marks alone, such as `+`. Synonyms come before all this.
+
 A word that the program doesn't know, such as `none` or `k.A.`, is a value until a synonym says
 otherwise, so two catalogs can agree on it.
 - Use `null` where the maker means that the value isn't given, as in `{"auf Anfrage": null}`, or if
@@ -204,7 +208,7 @@ These are only tested:
 | What | How |
 |-|-|
 | Reading numbers, units and tolerances, and working out the limits | Drawn values are written in each notation, with each kind of dash, space and decimal mark, and have to read back exactly. Unclear notations are tested by examples. |
-| Telling that a cell is missing | Each placeholder is put in both catalogs, and has to block. Some are also typed with drawn case, spaces, dots, dashes, slashes and brackets. Any other word counts as a value, until a synonym says otherwise. |
+| Telling that a cell is missing | Each placeholder is put in both catalogs, and has to block. Some are also typed with drawn case and spaces, and with each of Unicode's punctuation marks. Any other word counts as a value, until a synonym says otherwise. |
 | Joining cells by a pattern | With drawn patterns and units, each number has to keep its own value and unit, or the row be refused. No pattern may give a value to a row with a cell such as `TBD`. |
 | `N/A` and `null` synonyms | Under each kind of default, in either catalog and in the family, no part may be offered, and the run has to be as for `TBD`. |
 | Reading approvals, choosing the best chain, telling of each stand-in in `details`, and `--exact-words` | Chains are compared with a model that lists them all, and so are whole reports, with all that `details` says of stand-ins. Refusals are tested by examples. |

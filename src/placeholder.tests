@@ -106,6 +106,10 @@ test "other marks alone are values" {
   expect Placeholder.parse(marks) is none
 }
 
+test "a ditto mark between dashes takes no default, as a dash would" {
+  expect Placeholder.parse(each("-\"-", "— „ —", "-,,-")) == :unknown
+}
+
 test "a cell that begins with # isn't known, unless it has a digit" (name: Text, digit: Digit) {
   letters = unicode.nfkc(name).char_list().filter(c => unicode.category(c) != :decimal_number)
   expect Placeholder.parse("#{letters.map(c => "{c}").join("")}") == :unknown
