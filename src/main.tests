@@ -1041,3 +1041,23 @@ test "a dash with punctuation takes the general tolerance, and no other mark doe
     )
   })
 }
+
+test "limits don't come out far wider than they're meant" with scenarios {
+  theirs = bores("""
+    T1,0...005 in
+    T2,0 to .005 in
+    T3,0...0.5
+    T4,0...5
+    T5,25.0/47.0
+    T6,26.0/25.0
+    T7,26.1/25.0
+    T8,102.0/100.0
+    """)
+  ours = bores("K1,.010 to .020 in\nK2,30 ±0.1\nK3,25.5 ±0.1\nK4,101 ±0.1\n")
+  offers = [
+    "T4,K1,ours_replaces_theirs", "T6,K3,ours_replaces_theirs", "T8,K4,ours_replaces_theirs",
+  ]
+  scenarios.run(main, autostart: false, () => {
+    expect_offers(theirs, ours, bore_rule, offers, ["T1", "T5", "T7"])
+  })
+}
