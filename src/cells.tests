@@ -220,13 +220,44 @@ test "two limits" (style: Style, low: Amount, width: Amount, unit: Length, other
   expect style.read("{second}{separator}{first}", column_in(unit)) fails Unreadable { .. }
 }
 
+type Thousandths = Int where 1 <= it <= 99
+
+// Two dots and a decimal point look like three dots, which a spreadsheet may make into one mark.
+test "a limit that has no zero before its point isn't taken for a whole number" (
+  whole: u8,
+  places: Thousandths,
+  unit: Length,
+) {
+  rest = "{each("", " ")}...{places.zero_pad(3)}{each("", " {unit.symbol}")}"
+  for low in ["0", "-{whole}", "0 {unit.symbol}", "0.000"] {
+    cell = low + rest
+    for typed in [cell, cell.replace("...", "…")] {
+      expect column_in(unit).read(typed) fails Unreadable { .. }
+    }
+  }
+}
+
+test "limits with three dots are read, unless the last has a needless zero" (
+  style: Style,
+  high: Amount,
+  unit: Length,
+) {
+  dots = "0{style.gap.space}{each("...", "…")}{style.gap.space}{each("", "+")}"
+  last = Style { ..style, omits_zero: false }.number(high)
+  expect_range(style, dots + last, column_in(unit), 0, high * unit.nanometers)
+  expect_range(style, dots + "0", column_in(unit), 0, 0)
+  expect style.read("{dots}0{last}", column_in(unit)) fails Unreadable { .. }
+}
+
 test "limits with a slash are close together" (drawn: Style, a: Amount, b: Amount, unit: Length) {
   style = Style { ..drawn, pads_places: true }
-  for other in [b, a + b % a, 2 * a - 1, 2 * a] {
+  farthest = a + leeway(a * unit.nanometers) / unit.nanometers
+  for other in [b, a + b % a, 2 * a - 1, 2 * a, farthest, farthest + 1] {
     cell =
       each("{style.number(a)}/{style.number(other)}", "{style.number(other)}/{style.number(a)}")
-    if max(a, other) < 2 * min(a, other) {
-      expect_range(style, cell, column_in(unit), a * unit.nanometers, other * unit.nanometers)
+    (low, high) = (min(a, other) * unit.nanometers, max(a, other) * unit.nanometers)
+    if high < 2 * low and high - low <= leeway(low) {
+      expect_range(style, cell, column_in(unit), low, high)
     } else {
       expect style.read(cell, column_in(unit)) fails Unreadable { .. }
     }
