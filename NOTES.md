@@ -57,6 +57,10 @@ None.
 - A temperature in a catalog can't have two deviations after `@` either. One in `at`, `derating` or
   `general_tolerance` can, and `1 @ 20 C ±5` is read in `derating`. But an unclear dash in a setting,
   as in `20-80 +5 C`, stops the run.
+- `…` counts as three dots, and a sign or a space doesn't excuse a needless zero after them, so
+  `0…005` and `-40...+085` are unreadable.
+- A length's limits with a slash also need a decimal point in each, and the larger has to be less
+  than twice the smaller, so `0.5/1.0` is unreadable.
 - In one cell, a bare rating beside one in an unusual unit is unreadable, as `100 bar @ 20 C; 60 @
   120 C` is in a column of MPa. A bare rating in a cell of its own is in its column's unit.
 - One number can't be spread over two cells, so `1` and `1/64` are never joined into `1 1/64`.

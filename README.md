@@ -152,6 +152,12 @@ deviations, since `-30 +100/+120 C` is a range and a peak. `100 ±10 C` is read.
 or several. So `10 @ 20 ±5 C` is read, but `10 @ 20 C ±5` is unreadable, since a rating by
 temperature can't have a tolerance of its own.
 
+**Three dots.** After them, a number with a needless first zero is unreadable, as in `0...005`.
+`0...0.5` is read, and `0...5` ends at 5 and not at .5, for which you can write `0 to .5`.
+
+**Limits with a slash.** A length's are unreadable if they differ by more than 1 mm and also by more
+than 2% of the smaller, since `25.0/47.0` may be a bore and an outside diameter.
+
 ### Cells with no value
 | The cell | Examples | The synonym that says so | What happens |
 |-|-|-|-|

@@ -259,6 +259,12 @@ fn read_other_limit(edit scanner: Scanner, first: Term, in_units: Units) -> Inte
   if omits_zeros and scanner.rest.starts_with("...") { fail unknown }
 
   separator = eat_separator(edit scanner) else fail unknown
+
+  // "0...005" may end at 5 or at .005. A spreadsheet makes three dots into "…" as they're typed.
+  if separator is "..." | "…" and has_needless_zero(scanner.rest) {
+    fail Unreadable { reason: "has three dots, and the last may be a decimal point" }
+  }
+
   second = terms.eat(edit scanner, in_units.wanted.measure) else fail unknown
   if not is_finished(scanner) { fail unknown }
   refuse_unclear_unit(first, second, in_units.assumed)
@@ -269,20 +275,28 @@ fn read_other_limit(edit scanner: Scanner, first: Term, in_units: Units) -> Inte
   }
 
   limits = Interval.between(a, b)
-  if not is_slashed_range(first, second, limits, in_units.wanted.measure) { fail unknown }
+  if not is_slashed_range(first, second, limits, in_units.wanted) { fail unknown }
   limits
 }
 
-// A slash also separates alternatives, such as the speeds for grease and for oil, and one size in
-// two units, such as "1.000/25.4". So it's a range only in "-40/+120" and "1.0000/0.9995".
-fn is_slashed_range(first: Term, second: Term, limits: Interval, measure: Measure) -> Bool {
-  if measure == :temperature { return first.has_sign and second.has_sign }
+const signs_and_space = ascii_set("+- \t\r\n")
 
-  measure == :length
+fn has_needless_zero(number: Str) -> Bool {
+  number.trim_start_chars(signs_and_space).bytes is ['0', '0'..='9', ..]
+}
+
+// A slash also separates alternatives, such as the speeds for grease and for oil, two sizes, such
+// as "25.0/47.0", and one size in two units, such as "1.000/25.4". So it's a range only in
+// "-40/+120" and "1.0000/0.9995". The limits are in `unit`.
+fn is_slashed_range(first: Term, second: Term, limits: Interval, unit: Unit) -> Bool {
+  if unit.measure == :temperature { return first.has_sign and second.has_sign }
+
+  unit.measure == :length
     and first.form == :decimal
     and second.form == :decimal
     and first.with_suffix_of(second).suffix == second.with_suffix_of(first).suffix
     and limits.high.is_below(limits.low.times(Number(2)))
+    and not is_large_for(limits.low, limits.high.minus(limits.low), unit)
 }
 
 const limit_separators: List<Text> = ["...", "..", "…", "to", "~", "-", "/"]
