@@ -28,9 +28,10 @@ None.
 - A blank cell is a missing value, and so is a placeholder, unless a synonym gives it a meaning.
   A placeholder's case, spaces and punctuation don't matter, so `n/a.` and `N-A` are `N/A`. The
   symbols `` ` ´ ^ ~ | = $ < > `` count as punctuation, but `+` doesn't, so `Na+` is a value.
-- A cell of punctuation alone is a blank if it has a dash, a dot, a slash or `_`, as `"..."` does,
-  and isn't known if it has `?`, `*` or `#`, or is a ditto mark between dashes, such as `-"-`. Empty
-  brackets are a blank. Any other, such as `!` or `"`, is a value.
+- A cell that has only dots, slashes, `_` or brackets is a blank, and so is a dash with any
+  punctuation. But punctuation alone isn't known if it has `?`, `*` or `#`, if it's a ditto mark such
+  as `-"-`, or if it has a dot, a slash or `_` among other marks and no dash, as `"..."` does. Any
+  other, such as `!` or `"`, is a value.
 - `NULL`, `NaN`, `not applicable`, `not specified`, `unspecified` or any dash is like a blank:
   beside other cells, the row takes the pattern without it, and a general tolerance applies.
 - `N/A`, `TBD`, `unknown`, `on request`, `?`, `*` or a spreadsheet's error says that the value isn't

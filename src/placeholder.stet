@@ -41,8 +41,9 @@ fn parse_marks(marks: [Char]) -> Placeholder? {
   if marks.all(is_filler) { return :blank }
   if not marks.any(is_stroke) { return none }
 
-  // A ditto mark, such as -"-, stands for a value that another row gives.
-  if is_dash(marks[0]) and is_dash(marks[marks.size - 1]) { :unknown } else { :blank }
+  // Only a dash is sure enough to take a default, and not in a ditto mark such as -"-.
+  is_ditto = is_dash(marks[0]) and is_dash(marks[marks.size - 1])
+  if marks.any(is_dash) and not is_ditto { :blank } else { :unknown }
 }
 
 // Each language has its own names for these, such as "#REF!", "#NV" and "#Н/Д". Few have a digit.

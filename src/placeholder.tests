@@ -77,7 +77,7 @@ test "no punctuation hides a value that isn't known" {
 }
 
 test "no punctuation hides a blank" {
-  cell = each("-", "—", "...", "NULL", "not applicable")
+  cell = each("-", "—", "NULL", "not applicable")
   for mark in every_punctuation_mark() {
     expected: Placeholder = if casts_doubt(mark) { :unknown } else { :blank }
     for text in punctuated(cell, mark) { expect Placeholder.parse(text) == expected }
@@ -106,8 +106,15 @@ test "other marks alone are values" {
   expect Placeholder.parse(marks) is none
 }
 
-test "a ditto mark between dashes takes no default, as a dash would" {
-  expect Placeholder.parse(each("-\"-", "— „ —", "-,,-")) == :unknown
+test "no punctuation makes a value of dots or a slash" {
+  cell = each("...", "/", "_")
+  for mark in every_punctuation_mark() {
+    for text in punctuated(cell, mark) { expect Placeholder.parse(text) is not none }
+  }
+}
+
+test "a ditto mark, or punctuation with no dash, takes no default" {
+  expect Placeholder.parse(each("-\"-", "— „ —", "-,,-", "\"...\"", ".!", "%/")) == :unknown
 }
 
 test "a cell that begins with # isn't known, unless it has a digit" (name: Text, digit: Digit) {
