@@ -1,7 +1,11 @@
 # Notes
 
 ## Open questions about the spec
-None.
+- Should a large part's bare deviations be refused too? 2% of 500 mm is 10 mm, so `500 0/-8`, meant
+  in µm, is read as 492 to 500 mm, with no warning. So is `25 0/-1` as 24 to 25 mm. That's the
+  owner's limit, and a pattern with `um` avoids it.
+- With decimal commas, should `0..,5` be read as 0 to 0.5? It's read as `0...5` is, so it ends at
+  5, with no warning. That stays for now, since the owner asked that no other cell's reading change.
 
 ## Rules that must always hold
 1. A replacement's whole tolerance range fits within the original's.
@@ -29,9 +33,9 @@ None.
   A placeholder's case, spaces and punctuation don't matter, so `n/a.` and `N-A` are `N/A`. The
   symbols `` ` ´ ^ ~ | = $ < > `` count as punctuation, but `+` doesn't, so `Na+` is a value.
 - A cell that has only dots, slashes, `_` or brackets is a blank, and so is a dash with any
-  punctuation. But punctuation alone isn't known if it has `?`, `*` or `#`, if it's a ditto mark such
-  as `-"-`, or if it has a dot, a slash or `_` among other marks and no dash, as `"..."` does. Any
-  other, such as `!` or `"`, is a value.
+  punctuation. But punctuation alone isn't known if it has `?`, `*` or `#`, if it's a ditto mark
+  such as `-"-`, or if it has a dot, a slash or `_` among other marks and no dash, as `"..."` does.
+  Any other, such as `!` or `"`, is a value.
 - `NULL`, `NaN`, `not applicable`, `not specified`, `unspecified` or any dash is like a blank:
   beside other cells, the row takes the pattern without it, and a general tolerance applies.
 - `N/A`, `TBD`, `unknown`, `on request`, `?`, `*` or a spreadsheet's error says that the value isn't
@@ -56,8 +60,8 @@ None.
 - A unit on the first deviation alone doesn't let the second be a large one, so `50 0 mm/-12` is
   unreadable. A general tolerance may be of any size.
 - A temperature in a catalog can't have two deviations after `@` either. One in `at`, `derating` or
-  `general_tolerance` can, and `1 @ 20 C ±5` is read in `derating`. But an unclear dash in a setting,
-  as in `20-80 +5 C`, stops the run.
+  `general_tolerance` can, and `1 @ 20 C ±5` is read in `derating`. But an unclear dash in a
+  setting, as in `20-80 +5 C`, stops the run.
 - `…` counts as three dots, and a sign or a space doesn't excuse a needless zero after them, so
   `0…005` and `-40...+085` are unreadable.
 - A length's limits with a slash also need a decimal point in each, and the larger has to be less

@@ -164,8 +164,8 @@ than 2% of the smaller, since `25.0/47.0` may be a bore and an outside diameter.
 | Is a blank: there's nothing to list | empty, a dash, `NULL`, `NaN`, `not applicable`, `not specified` | `""` | The row takes the pattern without it, so a default such as the general tolerance may apply. |
 | Has a value that isn't known | `N/A`, `TBD`, `on request`, `?`, `#REF!` | `null` | No default applies. The attribute is unreadable if another of its cells is filled in, and otherwise it's missing. |
 
-No punctuation hides one of these, so `N\A`, `"N/A"` and `TBD!` aren't known, and `'-` is a dash. Nor
-is a cell known if it begins with `#` and has no digit, like a spreadsheet's error in any language.
+No punctuation hides one of these, so `N\A`, `"N/A"` and `TBD!` aren't known, and `'-` is a dash. A
+cell that begins with `#` and has no digit isn't known either, as it may be a spreadsheet's error.
 `#2` is a word, and so are other marks alone, such as `+`. Synonyms come before all this.
 
 A word that the program doesn't know, such as `none` or `k.A.`, is a value until a synonym says
@@ -213,7 +213,7 @@ These are only tested:
 
 | What | How |
 |-|-|
-| Reading numbers, units and tolerances, and working out the limits | Drawn values are written in each notation, with each kind of dash, space and decimal mark, and have to read back exactly. Unclear notations are tested by examples. |
+| Reading numbers, units and tolerances, and working out the limits | Drawn values are written in each notation, with each kind of dash, space and decimal mark, and have to read back exactly. The [cells that could mean two things](#cells-that-could-mean-two-things) are drawn too, and have to be refused, with the limit of 1 mm and 2% tried at its edge. Other unclear notations are tested by examples. |
 | Telling that a cell is missing | Each placeholder is put in both catalogs, and has to block. Some are also typed with drawn case and spaces, and with each of Unicode's punctuation marks. Any other word counts as a value, until a synonym says otherwise. |
 | Joining cells by a pattern | With drawn patterns and units, each number has to keep its own value and unit, or the row be refused. No pattern may give a value to a row with a cell such as `TBD`. |
 | `N/A` and `null` synonyms | Under each kind of default, in either catalog and in the family, no part may be offered, and the run has to be as for `TBD`. |
