@@ -1,12 +1,5 @@
 # Notes
 
-## Open questions about the spec
-- Should a large part's bare deviations be refused too? 2% of 500 mm is 10 mm, so `500 0/-8`, meant
-  in µm, is read as 492 to 500 mm, with no warning. So is `25 0/-1` as 24 to 25 mm. That's the
-  owner's limit, and a pattern with `um` avoids it.
-- With decimal commas, should `0..,5` be read as 0 to 0.5? It's read as `0...5` is, so it ends at
-  5, with no warning. That stays for now, since the owner asked that no other cell's reading change.
-
 ## Rules that must always hold
 1. A replacement's whole tolerance range fits within the original's.
 2. No rounding ever decides a match: 1 in is 25.4 mm, and the last digit counts.
@@ -64,6 +57,7 @@
   setting, as in `20-80 +5 C`, stops the run.
 - `…` counts as three dots, and a sign or a space doesn't excuse a needless zero after them, so
   `0…005` and `-40...+085` are unreadable.
+- With decimal commas, `0..,5` is read as `0...5` is, so it ends at 5.
 - A length's limits with a slash also need a decimal point in each, and the larger has to be less
   than twice the smaller, so `0.5/1.0` is unreadable.
 - In one cell, a bare rating beside one in an unusual unit is unreadable, as `100 bar @ 20 C; 60 @
