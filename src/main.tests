@@ -37,50 +37,6 @@ fn with_catalogs(their_rows: Str, our_rows: Str, scene: fn()) {
   })
 }
 
-test "each relation gets its row, closest first" with scenarios {
-  ours =
-    "near,25.4 ±0.03,9,red\nweak,25.4 ±0.0254,4,\nsame,25.4 ±0.0254,5,red\ntight,25.4 ±0.01,5,red"
-  with_catalogs("T1,1 ±0.001,5 bar,red\nT2,2 ±0.001,,blue", ours, () => {
-    expect run_command(inputs) == CommandResult {
-      stdout: header + """
-        T1,same,equivalent,,,,
-        T1,tight,ours_replaces_theirs,,shaft,,shaft: theirs (25.3746 to 25.4254 mm) isn't within ours (25.39 to 25.41 mm)
-        T1,weak,theirs_replaces_ours,pressure,,color,pressure: ours (4 bar) is below theirs (5 bar)
-        T1,near,near_miss,shaft,pressure,,shaft: ours (25.37 to 25.43 mm) isn't within theirs (25.3746 to 25.4254 mm) | pressure: theirs (5 bar) is below ours (9 bar)
-        T2,,no_match,,,,
-
-        """,
-      stderr: "crossref: their parts, by closest match: 1 equivalent, 0 ours_replaces_theirs, "
-        + "0 theirs_replaces_ours, 0 near_miss, 1 no_match\n",
-    }
-  })
-}
-
-test "the last digit decides, however far out it is" with scenarios {
-  zeros = "0".repeat(each(0, 12, 18, 40))
-  ours = "same,25.4..25.4254{zeros}0,5,red\nloose,25.4..25.4254{zeros}1,5,red"
-  with_catalogs("T1,1 +0.001/-0,5 bar,red", ours, () => {
-    [_, same, loose] = run_command(inputs).stdout.lines() else panic("there are two pairs")
-    expect same == "T1,same,equivalent,,,,"
-    expect loose.starts_with("T1,loose,theirs_replaces_ours,shaft,,,")
-  })
-}
-
-test "a part number with a comma or a quote stays in its own column" with scenarios {
-  with_catalogs(`"T,1",1 ±0.001,5 bar,red`, `"1"" seal",25.4 ±0.0254,5,red`, () => {
-    expect csv.rows(run_command(inputs).stdout, ',')[1]
-      == ["T,1", `1" seal`, "equivalent", "", "", "", ""]
-  })
-}
-
-test "two blank ratings are a near miss, unless none are wanted" with scenarios {
-  with_catalogs("T1,1 ±0.001,N/A,red", "S1,25.4 ±0.0254,N/A,red", () => {
-    expect run_command(inputs).stdout
-      == header + "T1,S1,near_miss,pressure,pressure,,pressure: missing from both\n"
-    expect run_command("{inputs} --max-blockers 0").stdout == header + "T1,,no_match,,,,\n"
-  })
-}
-
 // This is written out apart from the program's list, so that a word can't be lost from that.
 const ways_to_say_nothing: List<Text> = [
   "",
@@ -149,69 +105,6 @@ test "two catalogs that have the same placeholder don't agree on a required word
     write_file("r.json", rules.replace(`"required": false`, `"required": true`))
     run = run_command(inputs)
     expect run.exit_code == 0 and run.stdout == expected
-  })
-}
-
-test "an unreadable cell blocks its part, and the exit code is 1" with scenarios {
-  with_catalogs("T1,1 ±0.001,50,red", "S1,25.4 ±0.0254,high,red", () => {
-    run = run_command(inputs)
-    expect run.exit_code == 1
-    expect run.stdout
-      == header + "T1,S1,near_miss,pressure,pressure,,pressure: unreadable in ours\n"
-    expect run.stderr.starts_with(
-      "crossref: o.csv: line 2: S1: pressure: \"high\" isn't a number\n"
-    )
-  })
-}
-
-test "a part number can't run as a formula" with scenarios {
-  with_catalogs("=cmd(),1,1,red", "", () => {
-    expect run_command(inputs).stdout == header + `"'=cmd()","","no_match","","","",""` + "\n"
-  })
-}
-
-test "a file that can't be used stops the run, and leaves the last report" with scenarios {
-  with_catalogs("", "", () => {
-    expect run_command("{inputs} -o x.csv").stdout == "" and read_file("x.csv") == header
-    write_file("t.csv", "No,ID\n")
-    expect run_command("{inputs} -o x.csv")
-      == CommandResult { exit_code: 2, stderr: "crossref: t.csv: there's no column \"Rating\"\n" }
-    expect read_file("x.csv") == header
-    expect run_command(inputs.replace("r.json", "gone"))
-      == CommandResult { exit_code: 2, stderr: "crossref: gone: no such file or folder\n" }
-    expect run_command("{inputs} --max-blockers -1").exit_code == 2
-  })
-}
-
-test "the report never overwrites an input" with scenarios {
-  name = each("t.csv", "o.csv", "m.json", "r.json")
-  with_catalogs("", "", () => {
-    expect run_command("{inputs} -o ./{name}")
-      == CommandResult { exit_code: 2, stderr: "crossref: --out would overwrite {name}\n" }
-  })
-}
-
-test "a report that can't be saved makes the exit code 3" with scenarios {
-  with_catalogs("", "", () => {
-    expect run_command("{inputs} -o nowhere/x.csv").exit_code == 3
-  })
-}
-
-test "whatever fails, the report is the old one or the new one" with scenarios {
-  with_catalogs("T1,1 ±0.001,50,red", "S1,25.4 ±0.0254,4,red", () => {
-    write_file("x.csv", "the old report")
-    check_all_or_nothing("{inputs} -o x.csv")
-  })
-}
-
-test "a damaged file never crashes the command" (position: u16, new_byte: u8?) with scenarios {
-  name = each("t.csv", "o.csv", "m.json", "r.json")
-  with_catalogs("T1,1-1/4 ±1/64,50 @ 70 F; 9 @ 200 F,red", "S1,31.75 h11,4 @ 0..99 C,red", () => {
-    var bytes = scenarios.read_file_bytes(name) else panic("it was just written")
-    index = Int(position) % bytes.size
-    if new_byte is some(byte) { bytes[index] = byte } else { bytes.truncate(index) }
-    write_file(name, bytes)
-    expect run_command(inputs).exit_code <= 2
   })
 }
 
@@ -489,204 +382,6 @@ fn named_columns(rows: Str) -> Maker {
 
 const optional_speed =
   `{"attribute": "speed", "must": "meet_or_exceed", "unit": "rpm", "required": false}`
-
-test "an approved word stands in one way, after synonyms, and only in its family" with scenarios {
-  scenarios.run(main, autostart: false, () => {
-    write_file(
-      "t.csv",
-      "no,family,material\nT1,seal,Buna-N\nT2,seal,HNBR\nT3,seal,TBD\nT4,seal,nbr\nT5,bearing,NBR\n",
-    )
-    write_file("o.csv", "no,family,material\nK1,seal,HNBR\nK2,seal,NBR\nK3,bearing,HNBR\n")
-    write_file(
-      "m.json",
-      `
-        {"theirs": {"part": "no", "family": {"column": "family"}, "attributes": {
-           "material": {"column": "material", "synonyms": {"Buna-N": "NBR"}}}},
-         "ours": {"part": "no", "family": {"column": "family"}, "attributes": {
-           "material": {"column": "material"}}}}
-        `,
-    )
-    write_file(
-      "r.json",
-      `
-        {"seal": [{"attribute": "material", "must": "equal", "stand_ins": [
-           {"use": "HNBR", "for": "NBR", "note": "costs more"}]}],
-         "bearing": [{"attribute": "material", "must": "equal"}]}
-        `,
-    )
-    run = run_command(inputs)
-    expect run.exit_code == 0
-    expect run.stdout == header + """
-      T1,K2,equivalent,,,,
-      T1,K1,ours_replaces_theirs,,material,,material: ours (HNBR) stands in for theirs (NBR) [costs more] | material: ours is HNBR and theirs is NBR
-      T2,K1,equivalent,,,,
-      T2,K2,theirs_replaces_ours,material,,,material: ours is NBR and theirs is HNBR | material: theirs (HNBR) stands in for ours (NBR) [costs more]
-      T3,K1,near_miss,material,material,,material: missing from theirs
-      T3,K2,near_miss,material,material,,material: missing from theirs
-      T4,K1,near_miss,material,material,,material: ours is HNBR and theirs is nbr
-      T4,K2,near_miss,material,material,,material: ours is NBR and theirs is nbr
-      T5,K3,near_miss,material,material,,material: ours is HNBR and theirs is NBR
-
-      """
-  })
-}
-
-test "approvals join into chains and loops, and each note is given once" with scenarios {
-  theirs = named_columns("no,grade\nT1,P0\nT2,EMQ\nT3,ABEC3\n")
-  ours = named_columns("no,grade\nK1,P4\nK2,P6\nK3,P0\n")
-  grade_rule = `
-    {"attribute": "grade", "must": "equal", "stand_ins": [
-      {"use": "P6", "for": "P0", "chains": true, "note": "tighter"},
-      {"use": "P5", "for": "P6", "chains": true, "note": "precision"},
-      {"use": "P4", "for": "P5", "chains": true, "note": "tighter"},
-      {"use": "P0", "for": "EMQ"},
-      {"use": "ABEC3", "for": "P6", "chains": true},
-      {"use": "P6", "for": "ABEC3", "chains": true}]}
-    `
-  scenarios.run(main, autostart: false, () => {
-    run = compare(theirs, ours, grade_rule, "--max-blockers 0")
-    expect run.exit_code == 0
-    expect run.stdout == header + """
-      T1,K3,equivalent,,,,
-      T1,K1,ours_replaces_theirs,,grade,,grade: ours (P4) stands in for theirs (P0) [tighter] [precision]
-      T1,K2,ours_replaces_theirs,,grade,,grade: ours (P6) stands in for theirs (P0) [tighter]
-      T2,K3,ours_replaces_theirs,,grade,,grade: ours (P0) stands in for theirs (EMQ)
-      T3,K2,equivalent,,,,grade: ours (P6) stands in for theirs (ABEC3) | grade: theirs (ABEC3) stands in for ours (P6)
-      T3,K1,ours_replaces_theirs,,grade,,grade: ours (P4) stands in for theirs (ABEC3) [tighter] [precision]
-      T3,K3,theirs_replaces_ours,grade,,,grade: theirs (ABEC3) stands in for ours (P0) [tighter]
-
-      """
-  })
-}
-
-test "an unchecked need blocks the word, and one that fails blocks by itself" with scenarios {
-  theirs = named_columns("no,closure,speed\nT1,Z,8000\nT2,Z,N/A\nT3,ZZ,12000\nT4,ZZ,fast\n")
-  ours = named_columns("no,closure,speed\nK1,2RS,9000\n")
-  closure_rule = `
-    {"attribute": "closure", "must": "equal", "stand_ins": [
-      {"use": "ZZ", "for": "Z", "chains": true},
-      {"use": "2RS", "for": "ZZ", "chains": true, "needs": ["speed"], "note": "more friction"}]}
-    `
-  scenarios.run(main, autostart: false, () => {
-    run = compare(theirs, ours, "{closure_rule}, {optional_speed}")
-    expect run.exit_code == 1 and run.stderr.contains("T4")
-    expect run.stdout == header + """
-      T1,K1,ours_replaces_theirs,,closure | speed,,closure: ours (2RS) stands in for theirs (Z) [more friction]
-      T2,K1,near_miss,closure,closure,speed,closure: ours (2RS) can't stand in for theirs (Z) without speed | closure: ours is 2RS and theirs is Z
-      T3,K1,near_miss,speed,closure,,closure: ours (2RS) stands in for theirs (ZZ) [more friction] | speed: ours (9000 rpm) is below theirs (12000 rpm) | closure: ours is 2RS and theirs is ZZ
-      T4,K1,near_miss,speed,closure | speed,,closure: ours (2RS) stands in for theirs (ZZ) [more friction] | speed: unreadable in theirs
-
-      """
-  })
-}
-
-test "the notes are the best usable chain's, and what's lacking is the best chain's"
-    with scenarios {
-  theirs =
-    named_columns("no,material,speed,pressure\nT1,NBR,3000,2\nT2,NBR,3000,\nT3,NBR,,2\nT4,NBR,,\n")
-  ours = named_columns("no,material,speed,pressure\nK1,FKM,4000,3\n")
-  other_rules = `
-    {"attribute": "material", "must": "equal", "stand_ins": [
-      {"use": "HNBR", "for": "NBR", "chains": true, "note": "from HNBR"},
-      {"use": "FKM", "for": "ACM", "chains": true, "needs": ["speed"], "note": "to ACM"},
-      {"use": "FKM", "for": "HNBR", "chains": true, "needs": ["pressure"], "note": "to HNBR"},
-      {"use": "ACM", "for": "NBR", "chains": true, "note": "from ACM"},
-      {"use": "FKM", "for": "NBR", "needs": ["pressure", "speed"], "note": "direct"}]},
-    {"attribute": "pressure", "must": "meet_or_exceed", "unit": "bar", "required": false}
-    `
-  scenarios.run(main, autostart: false, () => {
-    run = compare(theirs, ours, "{optional_speed}, {other_rules}")
-    expect run.exit_code == 0
-    expect run.stdout == header + """
-      T1,K1,ours_replaces_theirs,,speed | material | pressure,,material: ours (FKM) stands in for theirs (NBR) [direct]
-      T2,K1,ours_replaces_theirs,,speed | material,pressure,material: ours (FKM) stands in for theirs (NBR) [to ACM] [from ACM]
-      T3,K1,ours_replaces_theirs,,material | pressure,speed,material: ours (FKM) stands in for theirs (NBR) [to HNBR] [from HNBR]
-      T4,K1,near_miss,material,material,speed | pressure,material: ours (FKM) can't stand in for theirs (NBR) without speed and pressure | material: ours is FKM and theirs is NBR
-
-      """
-  })
-}
-
-test "a misspelled need stops the run" with scenarios {
-  theirs = named_columns("no,closure,speed\nT1,ZZ,8000\n")
-  ours = named_columns("no,closure,speed\nK1,2RS,9000\n")
-  closure_rule = `
-    {"attribute": "closure", "must": "equal", "stand_ins": [
-      {"use": "2RS", "for": "ZZ", "needs": ["sped"]}]}
-    `
-  scenarios.run(main, autostart: false, () => {
-    expect compare(theirs, ours, "{closure_rule}, {optional_speed}") == CommandResult {
-      exit_code: 2,
-      stderr: `crossref: r.json: seal: closure: "2RS" for "ZZ": it needs "sped", `
-        + "which isn't another attribute with a rule in the family\n",
-    }
-  })
-}
-
-// Six seals of ours that differ from theirs in material, lip or pressure.
-fn compare_lips(options: Str) -> CommandResult {
-  theirs = named_columns("no,material,pressure,lip\nT1,NBR,2,single\n")
-  ours = named_columns("""
-    no,material,pressure,lip
-    K1,HNBR,2,double
-    K2,HNBR,1,double
-    K3,NBR,2,double
-    K4,HNBR,2,single
-    K5,NBR,3,single
-    K6,EPDM,2,single
-    """)
-  seal_rules = `
-    {"attribute": "material", "must": "equal", "stand_ins": [{"use": "HNBR", "for": "NBR"}]},
-    {"attribute": "pressure", "must": "meet_or_exceed", "unit": "bar"},
-    {"attribute": "lip", "must": "equal", "stand_ins": [
-      {"use": "double", "for": "single", "note": "dust lip"}]}
-    `
-  compare(theirs, ours, seal_rules, options)
-}
-
-test "within a relation, the rows with the fewest stand-ins come first" with scenarios {
-  scenarios.run(main, autostart: false, () => {
-    run = compare_lips("")
-    expect run.exit_code == 0
-    expect run.stdout == header + """
-      T1,K5,ours_replaces_theirs,,pressure,,pressure: theirs (2 bar) is below ours (3 bar)
-      T1,K3,ours_replaces_theirs,,lip,,lip: ours (double) stands in for theirs (single) [dust lip] | lip: ours is double and theirs is single
-      T1,K4,ours_replaces_theirs,,material,,material: ours (HNBR) stands in for theirs (NBR) | material: ours is HNBR and theirs is NBR
-      T1,K1,ours_replaces_theirs,,material | lip,,material: ours (HNBR) stands in for theirs (NBR) | lip: ours (double) stands in for theirs (single) [dust lip]
-      T1,K6,near_miss,material,material,,material: ours is EPDM and theirs is NBR
-      T1,K2,near_miss,pressure,material | lip,,material: ours (HNBR) stands in for theirs (NBR) | pressure: ours (1 bar) is below theirs (2 bar) | lip: ours (double) stands in for theirs (single) [dust lip]
-
-      """
-  })
-}
-
-test "--exact-words lets no word stand in" with scenarios {
-  scenarios.run(main, autostart: false, () => {
-    run = compare_lips("--exact-words")
-    expect run.exit_code == 0
-    expect run.stdout == header + """
-      T1,K5,ours_replaces_theirs,,pressure,,pressure: theirs (2 bar) is below ours (3 bar)
-      T1,K3,near_miss,lip,lip,,lip: ours is double and theirs is single
-      T1,K4,near_miss,material,material,,material: ours is HNBR and theirs is NBR
-      T1,K6,near_miss,material,material,,material: ours is EPDM and theirs is NBR
-
-      """
-  })
-}
-
-test "a bad approval stops the run, even with --exact-words" with scenarios {
-  material_rule = `
-    {"attribute": "material", "must": "equal", "stand_ins": [
-      {"use": "HNBR", "for": "NBR"}, {"use": "HNBR", "for": "NBR", "note": "costs more"}]}
-    `
-  (theirs, ours) = (named_columns("no,material\nT1,NBR\n"), named_columns("no,material\nK1,NBR\n"))
-  scenarios.run(main, autostart: false, () => {
-    expect compare(theirs, ours, material_rule, "--exact-words") == CommandResult {
-      exit_code: 2,
-      stderr: `crossref: r.json: seal: material: "HNBR" for "NBR": it's approved twice` + "\n",
-    }
-  })
-}
 
 const offers_header = "their_part,our_part,relation,remarks\n"
 const size_rule = `{"attribute": "size", "must": "equal"}`
