@@ -363,220 +363,7 @@ test "a null synonym makes any cell act as TBD does, and a blank one as a blank"
   })
 }
 
-// A catalog whose columns are named for its attributes.
-fn named_columns(rows: Str) -> Maker {
-  columns = rows.lines()[0].split(',').list()
-  entries = columns[1..].map(name => {
-    unit = match name {
-      "speed" => `, "unit": "rpm"`
-      "pressure" => `, "unit": "bar"`
-      "load" => `, "unit": "kN"`
-      else => ""
-    }
-
-    "\"{name}\": \{\"column\": \"{name}\"{unit}}"
-  })
-
-  Maker { rows, layout: `"attributes": {` + entries.join(", ") + "}" }
-}
-
-const optional_speed =
-  `{"attribute": "speed", "must": "meet_or_exceed", "unit": "rpm", "required": false}`
-
 const offers_header = "their_part,our_part,relation,remarks\n"
-const size_rule = `{"attribute": "size", "must": "equal"}`
-
-const bearing_rules = `
-  {"attribute": "size", "must": "equal"},
-  {"attribute": "closure", "must": "equal"},
-  {"attribute": "load", "must": "meet_or_exceed", "unit": "kN"}
-  `
-
-test "each of their parts is offered the first that the report lists for it" with scenarios {
-  theirs = named_columns("no,size,closure,load\nT3,6205,ZZ,14\nT1,6205,ZZ,12\nT2,6206,ZZ,19\n")
-  ours = named_columns("""
-    no,size,closure,load
-    K9,6205,ZZ,16
-    K5,6205,ZZ,14
-    K2,6205,ZZ,14
-    K7,6206,ZZ,18
-    K8,6206,ZZ,20
-    """)
-  scenarios.run(main, autostart: false, () => {
-    run = compare(theirs, ours, bearing_rules, "--offers")
-    expect run.exit_code == 0
-    expect run.stdout == offers_header + """
-      T3,K5,equivalent,
-      T1,K9,ours_replaces_theirs,
-      T2,K8,ours_replaces_theirs,
-
-      """
-  })
-}
-
-test "a weaker part or a near miss is no offer, but the summary counts it" with scenarios {
-  limit = each("", "--max-blockers 0", "--max-blockers 3")
-  theirs = named_columns("""
-    no,size,closure,load
-    T1,6205,ZZ,15
-    T2,6205,open,14
-    T3,6310,open,60
-    T4,6205,ZZ,N/A
-    T5,6205,ZZ,13
-    """)
-  ours = named_columns("no,size,closure,load\nK1,6205,ZZ,14\n")
-  scenarios.run(main, autostart: false, () => {
-    expect compare(theirs, ours, bearing_rules, "{limit} --offers") == CommandResult {
-      stdout: offers_header + """
-        T1,,no_offer,
-        T2,,no_offer,
-        T3,,no_offer,
-        T4,,no_offer,
-        T5,K1,ours_replaces_theirs,
-
-        """,
-      stderr: compare(theirs, ours, bearing_rules, limit).stderr,
-    }
-  })
-}
-
-test "an offer's remarks name what wasn't checked, in the rules' order" with scenarios {
-  theirs = named_columns(
-    "no,size,cage,speed\nT1,6205,,\nT2,6205,steel,9000\nT3,6206,brass,7000\nT4,6207,,5000\n"
-  )
-  ours = named_columns("no,size,cage,speed\nK1,6205,steel,9000\nK2,6206,,8000\n")
-  cage_rule = `{"attribute": "cage", "must": "equal", "required": false}`
-  scenarios.run(main, autostart: false, () => {
-    run = compare(theirs, ours, "{size_rule}, {optional_speed}, {cage_rule}", "--offers")
-    expect run.exit_code == 0
-    expect run.stdout == offers_header + """
-      T1,K1,equivalent,speed: not checked | cage: not checked
-      T2,K1,equivalent,
-      T3,K2,ours_replaces_theirs,cage: not checked
-      T4,,no_offer,
-
-      """
-  })
-}
-
-test "an offer that rests on a stand-in says so, with its notes" with scenarios {
-  theirs = named_columns("""
-    no,size,speed,closure,cage
-    T1,6205,9000,Z,steel
-    T2,6205,,2RS1,
-    T3,6205,,Z,steel
-    T4,6205,9000,2RS,steel
-    """)
-  ours = named_columns("no,size,speed,closure,cage\nK1,6205,9000,2RS,steel\n")
-  other_rules = `
-    {"attribute": "closure", "must": "equal", "stand_ins": [
-      {"use": "ZZ", "for": "Z", "chains": true, "note": "two shields"},
-      {"use": "2RS", "for": "ZZ", "chains": true, "needs": ["speed"], "note": "more friction"},
-      {"use": "2RS", "for": "2RS1"},
-      {"use": "2RS1", "for": "2RS", "note": "not for the customer"}]},
-    {"attribute": "cage", "must": "equal", "required": false}
-    `
-  scenarios.run(main, autostart: false, () => {
-    run = compare(theirs, ours, "{size_rule}, {optional_speed}, {other_rules}", "--offers")
-    expect run.exit_code == 0
-    expect run.stdout == offers_header + """
-      T1,K1,ours_replaces_theirs,closure: ours (2RS) stands in for theirs (Z) [more friction] [two shields]
-      T2,K1,equivalent,speed: not checked | closure: ours (2RS) stands in for theirs (2RS1) | cage: not checked
-      T3,,no_offer,
-      T4,K1,equivalent,
-
-      """
-  })
-}
-
-test "an offer gives the notes of the chain that it rests on, and not of a shorter one"
-    with scenarios {
-  theirs = named_columns("no,material,speed\nT1,NBR,3000\nT2,NBR,\n")
-  ours = named_columns("no,material,speed\nK1,FKM,4000\n")
-  material_rule = `
-    {"attribute": "material", "must": "equal", "stand_ins": [
-      {"use": "FKM", "for": "NBR", "needs": ["speed"], "note": "direct"},
-      {"use": "FKM", "for": "HNBR", "chains": true, "note": "to HNBR"},
-      {"use": "HNBR", "for": "NBR", "chains": true}]}
-    `
-  scenarios.run(main, autostart: false, () => {
-    run = compare(theirs, ours, "{material_rule}, {optional_speed}", "--offers")
-    expect run.stdout == offers_header + """
-      T1,K1,ours_replaces_theirs,material: ours (FKM) stands in for theirs (NBR) [direct]
-      T2,K1,ours_replaces_theirs,material: ours (FKM) stands in for theirs (NBR) [to HNBR] | speed: not checked
-
-      """
-  })
-}
-
-test "with --exact-words, no offer rests on a stand-in" with scenarios {
-  theirs = named_columns("no,size,closure\nT1,6205,Z\nT2,6205,ZZ\n")
-  ours = named_columns("no,size,closure\nK1,6205,ZZ\n")
-  closure_rule =
-    `{"attribute": "closure", "must": "equal", "stand_ins": [{"use": "ZZ", "for": "Z"}]}`
-  scenarios.run(main, autostart: false, () => {
-    run = compare(theirs, ours, "{size_rule}, {closure_rule}", "--exact-words --offers")
-    expect run.exit_code == 0
-    expect run.stdout == offers_header + "T1,,no_offer,\nT2,K1,equivalent,\n"
-  })
-}
-
-fn bores_by_family(unit: Str, rows: Str) -> Maker {
-  Maker {
-    rows: "no,family,bore\n{rows}",
-    layout: `"family": {"column": "family"}, "attributes": {"bore": {"column": "bore", "unit": "`
-      + unit
-      + `"}}`,
-  }
-}
-
-test "an unreadable part or one with no rules gets no offer, and the same warnings" with scenarios {
-  theirs = bores_by_family(
-    "in",
-    """
-      T1,seal,1 +0/-.0005
-      T2,seal,1 +0/-.0004
-      T3,seal,1 +0/-.0003
-      T4,seal,wide
-      T5,belt,1 +0/-.0005
-      """,
-  )
-  ours =
-    bores_by_family("mm", "K1,seal,25.4 0/-0.013\nK2,seal,25.4 0/-0.010\nK3,seal,25.4 0/-0.0127\n")
-  scenarios.run(main, autostart: false, () => {
-    full = compare(theirs, ours, bore_rule)
-    expect full.stderr.contains("wide") and full.stderr.contains("belt")
-    expect compare(theirs, ours, bore_rule, "--offers") == CommandResult {
-      exit_code: 1,
-      stdout: offers_header + """
-        T1,K3,equivalent,
-        T2,K2,ours_replaces_theirs,
-        T3,,no_offer,
-        T4,,no_offer,
-        T5,,no_offer,
-
-        """,
-      stderr: full.stderr,
-    }
-  })
-}
-
-test "a customer with no parts gets just the list's header" with scenarios {
-  theirs = named_columns("no,size,closure,load\n")
-  ours = named_columns("no,size,closure,load\nK1,6205,ZZ,14\n")
-  scenarios.run(main, autostart: false, () => {
-    run = compare(theirs, ours, bearing_rules, "--offers")
-    expect run.exit_code == 0 and run.stdout == offers_header
-  })
-}
-
-test "the list is saved by --out, with its cells quoted and safe for a spreadsheet" with scenarios {
-  with_catalogs(`"T,1",1 ±0.001,5 bar,` + "\n=cmd(),2,1,red", "@sum,25.4 ±0.0254,5,red", () => {
-    expect run_command("{inputs} --offers -o x.csv").stdout == ""
-    expect csv.rows(read_file("x.csv") else panic("it was just saved"), ',')[1..]
-      == [["T,1", "'@sum", "equivalent", "color: not checked"], ["'=cmd()", "", "no_offer", ""]]
-  })
-}
 
 // Expects just these offers, and a warning for each of the `unreadable` parts and no other.
 fn expect_offers(theirs: Maker, ours: Maker, rule: Str, offers: [Str], unreadable: [Str]) {

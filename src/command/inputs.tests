@@ -8,7 +8,11 @@ pub const input_options = "--theirs t.csv --ours o.csv --mapping m.json --rules 
 pub const header =
   "their_part,our_part,relation,ours_blocked_by,theirs_blocked_by,unchecked,details\n"
 
+pub const offers_header = "their_part,our_part,relation,remarks\n"
+
 pub const by_family = `"family": {"column": "family"}`
+
+pub const bore_rule = `{"attribute": "bore", "must": "fit_within", "unit": "mm"}`
 
 pub const optional_speed =
   `{"attribute": "speed", "must": "meet_or_exceed", "unit": "rpm", "required": false}`
