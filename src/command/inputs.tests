@@ -67,6 +67,22 @@ pub fn Inputs.run(self, options: Str = "") -> CommandResult {
   outcome
 }
 
+// Expects just these offers, and a warning for each of the `unreadable` parts and no other.
+pub fn Inputs.expect_offers(self, offers: [Str], unreadable: [Str]) {
+  var expected: Text = offers_header
+  for row in @theirs.rows.lines()[1..] {
+    part = row.cut(',').0
+    listed = offers.first_where(offer => offer.cut(',').0 == part) else "{part},,no_offer"
+    expected.add("{listed},\n")
+  }
+
+  run = @run("--offers")
+  expect run.stdout == expected
+  expect run.exit_code == if unreadable.is_empty() { 0 } else { 1 }
+  expect run.stderr.lines().size == unreadable.size + 1
+  expect unreadable.all(part => run.stderr.contains(": {part}: "))
+}
+
 // A sample for tests that need no rules of their own. Each row is a seal's number, shaft, pressure
 // and color. Theirs are in inches and psi, and ours in millimeters and bar.
 pub fn seals(their_rows: Str, our_rows: Str) -> Inputs {
