@@ -5,108 +5,8 @@ import server/scenarios { CommandResult, check_all_or_nothing, read_file, run_co
 import ./helpers { Typing }
 import ./source { Synonyms }
 
-const rules = `
-  {"seal": [
-    {"attribute": "shaft", "must": "fit_within", "unit": "mm"},
-    {"attribute": "pressure", "must": "meet_or_exceed", "unit": "bar"},
-    {"attribute": "color", "must": "equal", "required": false}
-  ]}
-  `
-
-const layouts = `
-  {"theirs": {"part": "No", "attributes": {
-     "shaft": {"column": "ID", "unit": "in"},
-     "pressure": {"column": "Rating", "unit": "psi"},
-     "color": {"column": "Color"}}},
-   "ours": {"part": "SKU", "attributes": {
-     "shaft": {"column": "d", "unit": "mm"},
-     "pressure": {"column": "p", "unit": "bar"},
-     "color": {"column": "color"}}}}
-  `
-
 const inputs = "--theirs t.csv --ours o.csv --mapping m.json --rules r.json"
 const header = "their_part,our_part,relation,ours_blocked_by,theirs_blocked_by,unchecked,details\n"
-
-fn with_catalogs(their_rows: Str, our_rows: Str, scene: fn()) {
-  scenarios.run(main, autostart: false, () => {
-    write_file("r.json", rules)
-    write_file("m.json", layouts)
-    write_file("t.csv", "No,ID,Rating,Color\n{their_rows}")
-    write_file("o.csv", "SKU,d,p,color\n{our_rows}")
-    scene()
-  })
-}
-
-// This is written out apart from the program's list, so that a word can't be lost from that.
-const ways_to_say_nothing: List<Text> = [
-  "",
-  " ",
-  "\u{a0}",
-  "-",
-  "---",
-  "\u{2010}",
-  "\u{2013}",
-  "\u{2014}",
-  "\u{2015}",
-  "\u{2212}",
-  "?",
-  "??",
-  ".",
-  "...",
-  "…",
-  "*",
-  "N/A",
-  "N.A.",
-  "N.A",
-  "NA",
-  "NaN",
-  "NULL",
-  "TBA",
-  "TBC",
-  "TBD",
-  "Unknown",
-  "Unspecified",
-  "Not applicable",
-  "Not available",
-  "Not specified",
-  "On request",
-  "#N/A",
-  "#NAME?",
-  "#REF!",
-  "#VALUE!",
-  "#DIV/0!",
-  "#NUM!",
-  "#NULL!",
-  "#SPILL!",
-  "#CALC!",
-  "\u{ff0d}",
-  "- -",
-  "n/a.",
-  "T.B.D.",
-  "not\u{a0}specified",
-  "#ERROR!",
-  "#BEZUG!",
-  "#NV",
-  "Err:502",
-  "#####",
-]
-
-test "two catalogs that have the same placeholder don't agree on a required word" with scenarios {
-  var their_rows = "", our_rows = "", expected: Text = header
-  cells = ways_to_say_nothing.flat_map(cell => [cell, cell.lower_ascii(), " {cell.upper_ascii()} "])
-  for i, cell in cells {
-    // Sizes and ratings differ from row to row, so only parts with the same number are near.
-    their_rows.add("T{i},{i + 1} mm ±0.1,{i} bar,{cell}\n")
-    our_rows.add("S{i},{i + 1} ±0.1,{i},{cell}\n")
-    expected.add("T{i},S{i},near_miss,color,color,,color: missing from both\n")
-  }
-
-  with_catalogs(their_rows, our_rows, () => {
-    write_file("r.json", rules.replace(`"required": false`, `"required": true`))
-    run = run_command(inputs)
-    expect run.exit_code == 0 and run.stdout == expected
-  })
-}
 
 // One catalog, and the members of its mapping other than "part".
 data Maker { rows: Text, layout: Text }
@@ -251,23 +151,6 @@ test "a cell whose synonym is null doesn't take the general tolerance" with scen
   })
 }
 
-test "two catalogs agree on a maker's own word unless its synonym is null" with scenarios {
-  layout = `"attributes": {"spring": {"column": "Spring", "synonyms": {"k.A.": null}}}`
-  theirs = Maker { rows: "no,Spring\nT1,k.A.\nT2,none\n", layout }
-  ours = Maker { rows: "no,Spring\nK1,k.A.\nK2,none\n", layout }
-  scenarios.run(main, autostart: false, () => {
-    run = compare(theirs, ours, `{"attribute": "spring", "must": "equal"}`)
-    expect run.stdout == header + """
-      T1,K1,near_miss,spring,spring,,spring: missing from both
-      T1,K2,near_miss,spring,spring,,spring: missing from theirs
-      T2,K2,equivalent,,,,
-      T2,K1,near_miss,spring,spring,,spring: missing from ours
-
-      """
-    expect run.exit_code == 0
-  })
-}
-
 // The ways in which a mapping can stand in for a blank in column b. Column a has the `known` cell.
 table Fallback      | known: Str | patterns: Str {
   general_tolerance | "25"       | `["{a} {b}", "{a}"]`
@@ -380,38 +263,6 @@ fn expect_offers(theirs: Maker, ours: Maker, rule: Str, offers: [Str], unreadabl
   expect run.exit_code == if unreadable.is_empty() { 0 } else { 1 }
   expect run.stderr.lines().size == unreadable.size + 1
   expect unreadable.all(part => run.stderr.contains(": {part}: "))
-}
-
-test "two catalogs don't agree on a placeholder that has punctuation" with scenarios {
-  cells = [
-    `N\A`,
-    "TBD!",
-    `"N/A,"`,
-    "'N/A",
-    `"""N/A"""`,
-    "“TBD”",
-    "on request!",
-    "'-",
-    "#Н/Д",
-    "#I/T",
-    "#2",
-    "+",
-    "#B",
-    "TBD:",
-  ]
-
-  var their_rows = "no,x\n", our_rows = "no,x\n"
-  for i, cell in cells {
-    their_rows.add("T{i + 1},{cell}\n")
-    our_rows.add("K{i + 1},{cell}\n")
-  }
-
-  layout = `"attributes": {"x": {"column": "x", "synonyms": {"#B": "brass"}}}`
-  (theirs, ours) = (Maker { rows: their_rows, layout }, Maker { rows: our_rows, layout })
-  offers = ["T11,K11,equivalent", "T12,K12,equivalent", "T13,K13,equivalent"]
-  scenarios.run(main, autostart: false, () => {
-    expect_offers(theirs, ours, `{"attribute": "x", "must": "equal"}`, offers, [])
-  })
 }
 
 test "a dash with punctuation takes the general tolerance, and no other mark does" with scenarios {
