@@ -1,4 +1,4 @@
-import ./rulebook
+import ./helpers { parse_layout }
 
 const rules = `
   {"seal": [
@@ -15,8 +15,7 @@ const layout_text = `
   `
 
 fn read_seals(rows: Str, header: Str = "\u{feff}No; Type ;Compound;d;fit") -> Catalog {
-  both = `{"theirs": ` + layout_text + `, "ours": ` + layout_text + "}"
-  parse("{header}\r\n{rows}", mapping.parse(both, rulebook.parse(rules)).ours)
+  parse("{header}\r\n{rows}", parse_layout(rules, layout_text))
 }
 
 test "rows become parts, and blank ones are skipped" {
@@ -66,26 +65,4 @@ test "each separator gives the same parts" {
   rows = `S1;seal;NBR;"25,5";h11`
   expect read_seals(rows.replace(";", separator), header.replace(";", separator))
     == read_seals(rows, header)
-}
-
-fn shaft_text(pattern: Str, size: Str, fit: Str) -> Text {
-  layout = layout_text.replace(`{d} {fit}`, pattern)
-  layouts =
-    mapping.parse(`{"theirs": ` + layout + `, "ours": ` + layout + "}", rulebook.parse(rules))
-  catalog = parse("No;Type;Compound;d;fit\nS1;seal;NBR;{size};{fit}", layouts.ours)
-  if catalog.parts[0].values[1] is :range(limits) { limits.text() } else { "unreadable" }
-}
-
-test "a bare cell doesn't take another cell's unit in place of its column's" {
-  expect shaft_text(`{d} {fit}`, "1 in", each("±0,1", "+0,1/-0,1", "0/-0,1")) == "unreadable"
-  expect shaft_text(`{d} to {fit}`, "1", "2 in") == "unreadable"
-  expect shaft_text(`25 mm {d}/{fit}`, "+0,1", "-10 um") == "unreadable"
-}
-
-test "joined cells may have units, where each number's is clear" {
-  expect shaft_text(`{d} {fit}`, "1 in", each("±0,1 mm", "+100/-100 um")) == "25.3 to 25.5"
-  expect shaft_text(`{d} {fit}`, each("25 mm", "25"), each("±0,1", "±0,4%")) == "24.9 to 25.1"
-  expect shaft_text(`{d} {fit}`, "1 in", "h6") == "25.387 to 25.4"
-  expect shaft_text(`{d} ±{fit} um`, "1 in", "100") == "25.3 to 25.5"
-  expect shaft_text(`{d} to {fit}`, "1 in", "2 in") == "25.4 to 50.8"
 }

@@ -1,8 +1,10 @@
 import unicode
 import ./curve { Curve, Point }
 import ./interval { Interval }
+import ./mapping { Layout, Mapping }
 import ./number { Number }
 import ./rule { Value }
+import ./rulebook
 
 pub fn decimal(text: Str) -> Number {
   size = Number.parse(text.trim_prefix("-")) else panic("a test's number is a decimal")
@@ -24,6 +26,21 @@ pub fn has_limits(value: Value, a: Int, b: Int, denominator: Int) -> Bool {
   value.low().is_same_as(Number(min(a, b), denominator))
     and value.high().is_same_as(Number(max(a, b), denominator))
 }
+
+// A rules file with the one family "seal". The rules have commas between them.
+pub fn seal_rules_json(rules: Str) -> Text { `{"seal": [` + rules + "]}" }
+
+pub fn mapping_json(theirs: Str, ours: Str) -> Text {
+  `{"theirs": ` + theirs + `, "ours": ` + ours + "}"
+}
+
+// Reads a mapping from its two halves, under a whole rules file.
+pub fn parse_mapping(rules: Str, theirs: Str, ours: Str) -> Mapping {
+  mapping.parse(mapping_json(theirs, ours), rulebook.parse(rules))
+}
+
+// Reads one catalog's half of a mapping.
+pub fn parse_layout(rules: Str, layout: Str) -> Layout { parse_mapping(rules, layout, layout).ours }
 
 pub type Form = lower | upper | full_width
 

@@ -2,10 +2,8 @@
 import csv
 import json
 import ./catalog
-import ./helpers { has_limits }
-import ./mapping
+import ./helpers { has_limits, parse_layout, seal_rules_json }
 import ./rule { Value }
-import ./rulebook
 
 const word = `"must": "equal"`
 const size = `"must": "fit_within", "unit": "mm"`
@@ -14,19 +12,25 @@ const pressure = `"must": "meet_or_exceed", "unit": "bar"`
 const columns: List<Text> = ["No", "a", "b", "c"]
 
 // The cells are in the columns a, b and c. `settings` are the mapping's others, in JSON.
-fn read_row(demand: Str, patterns: List<Text>, settings: Str, cells: [Text]) -> Value {
-  rules = rulebook.parse(`{"seal": [{"attribute": "x", ` + demand + "}]}")
+fn read_row(
+  demand: Str,
+  patterns: List<Text>,
+  settings: Str,
+  cells: [Text],
+  decimal_mark: Str = ".",
+) -> Value {
+  rules = seal_rules_json(`{"attribute": "x", ` + demand + "}")
   comma = if settings.is_empty() { "" } else { ", " }
   entry = "\{\"patterns\": {json.encode(patterns)}{comma}{settings}}"
-  layout = `{"part": "No", "attributes": {"x": ` + entry + "}}"
-  layouts = mapping.parse(`{"theirs": ` + layout + `, "ours": ` + layout + "}", rules)
+  layout =
+    `{"part": "No", "decimal_mark": "` + decimal_mark + `", "attributes": {"x": ` + entry + "}}"
 
   var out = csv.Writer.for_programs(',')
   out.write_row(columns[..cells.size + 1])
   out.write_cell("S1")
   for cell in cells { out.write_cell(cell) }
   out.end_row()
-  parsed = catalog.parse(out.take_text(), layouts.ours)
+  parsed = catalog.parse(out.take_text(), parse_layout(rules, layout))
   value = parsed.parts[0].values[0]
   expect parsed.warnings.size == if value is :unreadable { 1 } else { 0 }
   value
@@ -114,6 +118,25 @@ test "a bare number doesn't take a cell's unit, wherever the two come from" {
   expect read_row(size, [`{a} ±.003`], `"unit": "in"`, ["25.4 mm"]) == :unreadable
   expect read_row(size, [`{a} mm {b}/{c}`], `"unit": "mm"`, ["25", "+0.1", "-10 um"]) == :unreadable
   expect read_row(pressure, [`{a} to {b}`], `"unit": "MPa"`, ["3", "100 kgf/cm2"]) == :unreadable
+}
+
+// The two cells are in columns of millimeters, in a catalog with decimal commas.
+fn shaft(pattern: Str, a: Str, b: Str) -> Value {
+  read_row(size, [pattern], `"unit": "mm"`, [a, b], decimal_mark: ",")
+}
+
+test "a bare cell doesn't take another cell's unit in place of its column's" {
+  expect shaft(`{a} {b}`, "1 in", each("±0,1", "+0,1/-0,1", "0/-0,1")) == :unreadable
+  expect shaft(`{a} to {b}`, "1", "2 in") == :unreadable
+  expect shaft(`25 mm {a}/{b}`, "+0,1", "-10 um") == :unreadable
+}
+
+test "joined cells may have units, where each number's is clear" {
+  expect has_limits(shaft(`{a} {b}`, "1 in", each("±0,1 mm", "+100/-100 um")), 253, 255, 10)
+  expect has_limits(shaft(`{a} {b}`, each("25 mm", "25"), each("±0,1", "±0,4%")), 249, 251, 10)
+  expect has_limits(shaft(`{a} {b}`, "1 in", "h6"), 25_387, 25_400, 1000)
+  expect has_limits(shaft(`{a} ±{b} um`, "1 in", "100"), 253, 255, 10)
+  expect has_limits(shaft(`{a} to {b}`, "1 in", "2 in"), 254, 508, 10)
 }
 
 table Pressure | symbol: Str | kilopascals: Int {

@@ -1,3 +1,5 @@
+import ./helpers { parse_layout, parse_mapping, seal_rules_json }
+
 const seal_rules = `
   {"seal": [
     {"attribute": "material", "must": "equal"},
@@ -14,7 +16,7 @@ const good_catalog = `
   `
 
 fn parse_with_ours(catalog: Str, rules: Str = seal_rules) -> Mapping {
-  parse(`{"theirs": ` + good_catalog + `, "ours": ` + catalog + "}", rulebook.parse(rules))
+  parse_mapping(rules, good_catalog, catalog)
 }
 
 fn refusal(from: Str, to: Str) -> Text {
@@ -96,10 +98,9 @@ test "a synonym is text or null, and nothing else" {
 
 // Reads a cell of a temperature that's mapped with this setting.
 fn read_temperature(cell: Str, setting: Str) -> rule.Value {
-  rules = rulebook.parse(`{"seal": [{"attribute": "t", "must": "meet_or_exceed", "unit": "C"}]}`)
+  rules = seal_rules_json(`{"attribute": "t", "must": "meet_or_exceed", "unit": "C"}`)
   layout = `{"part": "No", "attributes": {"t": {"column": "t", "unit": "C", ` + setting + "}}}"
-  layouts = parse(`{"theirs": ` + layout + `, "ours": ` + layout + "}", rules)
-  (layouts.ours.fields["seal"][0].quantity else panic("it has a unit")).read(cell)
+  (parse_layout(rules, layout).fields["seal"][0].quantity else panic("it has a unit")).read(cell)
 }
 
 test "a setting may give a temperature a tolerance that a cell can't" {

@@ -1,5 +1,7 @@
+import ./helpers { seal_rules_json }
+
 fn refusal(rules: Str) -> Text {
-  _ = parse(`{"seal": [` + rules + "]}") catch e { return e.message }
+  _ = parse(seal_rules_json(rules)) catch e { return e.message }
   "accepted"
 }
 
@@ -56,7 +58,7 @@ test "an approval is read with its needs, which may come later in the family" {
     {"use": "a", "for": "b"},
     {"use": "b", "for": "a", "chains": true, "needs": ["speed"], "note": "stiffer"}
     `
-  expect parse(`{"seal": [` + lip_rules(listed) + "]}")["seal"][0].stand_ins.approvals() == [
+  expect parse(seal_rules_json(lip_rules(listed)))["seal"][0].stand_ins.approvals() == [
     Approval { word: "a", stands_for: "b", chains: false, needs: [], note: none },
     Approval { word: "b", stands_for: "a", chains: true, needs: [1], note: "stiffer" },
   ]
@@ -103,7 +105,7 @@ test "an approval's misspelled setting isn't skipped" {
 
 test "a rule's temperature may have two deviations, unless they may be limits" {
   entry = `{"attribute": "p", "must": "not_exceed", "unit": "bar", "at": "100 +10/-5 C"}`
-  [pressure] = parse(`{"seal": [` + entry + "]}")["seal"] else panic("there's one rule")
+  [pressure] = parse(seal_rules_json(entry))["seal"] else panic("there's one rule")
   expect pressure.service_temperatures.map(span => span.text()) == "95 to 110"
   expect refusal(entry.replace("100 +10/-5", "20-80 +5")).ends_with("limits and a deviation")
 }

@@ -1,6 +1,7 @@
 // Sets up a run of the real command on a simulated machine. Each other file in this folder has the
 // tests of one subject.
 import server/scenarios { CommandResult, run_command, write_file }
+import ../helpers { mapping_json, seal_rules_json }
 import ../main
 
 pub const input_options = "--theirs t.csv --ours o.csv --mapping m.json --rules r.json"
@@ -47,7 +48,7 @@ pub data Inputs { theirs: Maker, ours: Maker, rules: Text }
 
 // The rules are for the one family, "seal", and have commas between them.
 pub fn Inputs.new(theirs: Maker, ours: Maker, seal_rules: Str) -> Inputs {
-  Inputs { theirs, ours, rules: `{"seal": [` + seal_rules + "]}" }
+  Inputs { theirs, ours, rules: seal_rules_json(seal_rules) }
 }
 
 // Plays the scene on a new machine that has the files which `input_options` names.
@@ -55,7 +56,7 @@ pub fn Inputs.on_machine(self, scene: fn()) {
   scenarios.run(main.main, autostart: false, () => {
     write_file("t.csv", @theirs.rows)
     write_file("o.csv", @ours.rows)
-    write_file("m.json", `{"theirs": ` + @theirs.layout + `, "ours": ` + @ours.layout + "}")
+    write_file("m.json", mapping_json(@theirs.layout, @ours.layout))
     write_file("r.json", @rules)
     scene()
   })
