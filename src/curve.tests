@@ -1,9 +1,4 @@
-fn curve_of(points: [(Int, Int)]) -> Curve? {
-  Curve.through(points.map(((t, rating)) => Point {
-    temperature: Number(t),
-    rating: Number(rating),
-  }))
-}
+import ./helpers { curve_of }
 
 fn crossing_text(lower: [(Int, Int)], upper: [(Int, Int)], coldest: Int, hottest: Int) -> Text? {
   span = Interval.between(Number(coldest), Number(hottest))

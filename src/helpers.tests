@@ -15,10 +15,14 @@ pub fn single(amount: Str) -> Value { :single(decimal(amount)) }
 
 pub fn range(low: Str, high: Str) -> Value { :range(Interval.between(decimal(low), decimal(high))) }
 
-// Each point is a temperature and a rating.
-pub fn rated(points: [(Int, Int)]) -> Value {
+// Each point is a temperature and a rating. Returns none unless the temperatures rise.
+pub fn curve_of(points: [(Int, Int)]) -> Curve? {
   listed = points.map(((t, rating)) => Point { temperature: Number(t), rating: Number(rating) })
-  :curve(Curve.through(listed) else panic("a test's temperatures rise"))
+  Curve.through(listed)
+}
+
+pub fn rated(points: [(Int, Int)]) -> Value {
+  :curve(curve_of(points) else panic("a test's temperatures rise"))
 }
 
 // Holds if the value has just these limits, which are in parts of `denominator`.
@@ -44,7 +48,8 @@ pub fn parse_layout(rules: Str, layout: Str) -> Layout { parse_mapping(rules, la
 
 pub type Form = lower | upper | full_width
 
-pub table Gap    | mark: Str {
+// What's typed between a word's letters.
+pub table Filler | mark: Str {
   nothing        | ""
   space          | " "
   no_break_space | "\u{a0}"
@@ -64,7 +69,7 @@ pub table Frame | before: Str | after: Str {
 }
 
 // One way to type a word, such as "(N.A.)" for "na".
-pub data Typing { forms: [Form; 3], gaps: [Gap; 3], frame: Frame }
+pub data Typing { forms: [Form; 3], fillers: [Filler; 3], frame: Frame }
 
 pub fn Typing.of_letters(self, letters: Str) -> Text {
   var text: Text = @frame.before
@@ -75,7 +80,7 @@ pub fn Typing.of_letters(self, letters: Str) -> Text {
       :full_width => Char.of(u32(byte) + 0xfee0) else panic("ASCII has full-width forms")
     })
 
-    text.add(@gaps[i % 3].mark)
+    text.add(@fillers[i % 3].mark)
   }
 
   text + @frame.after
