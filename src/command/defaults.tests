@@ -4,7 +4,7 @@ import json
 import server/scenarios { CommandResult }
 import ../helpers { Typing }
 import ../source { Synonyms }
-import ./inputs { Inputs, Maker, bore_rule, header }
+import ./inputs { Inputs, Maker, bore_rule, header, offers_header }
 
 with scenarios
 
@@ -164,6 +164,38 @@ test "N/A by itself is a missing value, with no default and no warning" {
 
     """
   expect run.exit_code == 0 and run.stderr.lines().size == 1
+}
+
+test "a default stands for a stroke in brackets, but not for a ditto mark or an error" {
+  their_rows = `
+    no,x
+    T1,(-)
+    T2,./.
+    T3,"-""-"
+    T4,"""..."""
+    T5,!
+    T6,NULL*
+    T7,(#REF!)
+    T8,Na+
+    T9,Err:502
+    `
+  theirs = Maker(their_rows, `"x": {"patterns": ["{x}", "NBR"]}`)
+  inputs =
+    Inputs(theirs, Maker("no,x\nK1,NBR\nK2,!\nK3,Na+\n"), `{"attribute": "x", "must": "equal"}`)
+  run = inputs.run("--max-blockers 0 --offers")
+  expect run.exit_code == 0
+  expect run.stdout == offers_header + """
+    T1,K1,equivalent,
+    T2,K1,equivalent,
+    T3,,no_offer,
+    T4,,no_offer,
+    T5,K2,equivalent,
+    T6,,no_offer,
+    T7,,no_offer,
+    T8,K3,equivalent,
+    T9,,no_offer,
+
+    """
 }
 
 test "no fallback stands for N/A, however it's typed and wherever it is" (typing: Typing) {

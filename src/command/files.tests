@@ -1,6 +1,6 @@
 // Input files that can't be used, and the file that --out names.
 import server/scenarios { CommandResult, check_all_or_nothing, read_file, run_command, write_file }
-import ./inputs { header, input_options, seals }
+import ./inputs { Inputs, Maker, bore_rule, header, input_options, seals }
 
 with scenarios
 
@@ -15,6 +15,14 @@ test "a file that can't be used stops the run, and leaves the last report" {
       == CommandResult { exit_code: 2, stderr: "crossref: gone: no such file or folder\n" }
     expect run_command("{input_options} --max-blockers -1").exit_code == 2
   })
+}
+
+test "a repeated part number stops the run" {
+  ours = Maker("no,bore\nK1,25 h5\nK2,25 h6\nK1,30 h6\n")
+  expect Inputs(Maker("no,bore\nT1,25 h6\n"), ours, bore_rule).run() == CommandResult {
+    exit_code: 2,
+    stderr: "crossref: o.csv: line 4: part K1 is also on line 2\n",
+  }
 }
 
 test "a damaged file never crashes the command" (position: u16, new_byte: u8?) {

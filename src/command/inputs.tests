@@ -24,12 +24,14 @@ pub data Maker { rows: Text, layout: Text }
 // The first column has the part numbers. `attributes` and any other `settings` are members of the
 // mapping, in JSON. With no `attributes`, each column is the attribute that it's named for.
 pub fn Maker.new(rows: Str, attributes: Str? = none, settings: Str? = none) -> Maker {
-  columns = rows.lines()[0].split(',').list()
+  columns = rows.lines()[0].split_in(separators).list()
   mapped: Text = attributes else columns[1..].map(name => entry_for(name)).join(", ")
   var members: List<Text> = ["\"part\": \"{columns[0]}\"", "\"attributes\": \{{mapped}}"]
   if settings is some(others) { members.push(others) }
   Maker { rows, layout: "\{{members.join(", ")}}" }
 }
+
+const separators = ascii_set(",;")
 
 fn entry_for(column: Str) -> Text {
   unit = match column {

@@ -1,7 +1,7 @@
 // The report's rows, and the warnings that go with them.
 import csv
 import server/scenarios { CommandResult }
-import ./inputs { header, seals }
+import ./inputs { Inputs, Maker, header, seals }
 
 with scenarios
 
@@ -21,6 +21,50 @@ test "each relation gets its row, closest first" {
     stderr: "crossref: their parts, by closest match: 1 equivalent, 0 ours_replaces_theirs, "
       + "0 theirs_replaces_ours, 0 near_miss, 1 no_match\n",
   }
+}
+
+test "a rating is derated, converted and compared over the rule's temperatures" {
+  theirs = Maker(
+    "no,load\nT1,1000\n",
+    `"load": {"column": "load", "unit": "lbf", "derating": "1 @ -4 to 212 F; 0.5 @ 392 F"}`,
+  )
+  ours = Maker("""
+    no,load
+    K1,4.5 @ 0 to 100 C; 3.4 @ 150 C
+    K2,5 @ 0 to 100 C; 3.3 @ 150 C
+    K3,5 @ 0 to 120 C
+    """)
+  load_rule = `{"attribute": "load", "must": "meet_or_exceed", "unit": "kN", "at": "20 to 150 C"}`
+  run = Inputs(theirs, ours, load_rule).run()
+  expect run.exit_code == 0
+  expect run.stdout == header + """
+    T1,K1,ours_replaces_theirs,,load,,load: at 20 C theirs (~4.448222 kN) is below ours (4.5 kN)
+    T1,K2,near_miss,load,load,,load: at 150 C ours (3.3 kN) is below theirs (~3.336166 kN) | load: at 20 C theirs (~4.448222 kN) is below ours (5 kN)
+    T1,K3,near_miss,load,load,,load: no rating for all of 20 to 150 C in ours
+
+    """
+}
+
+test "--max-blockers lets more attributes block, and a reason for both directions is given once" {
+  theirs = Maker(
+    "no,material,t,lip\nT1,NBR,-40 to 212,single\n",
+    `"material": {"column": "material"}, "t": {"column": "t", "unit": "F"}, "lip": {"column": "lip"}`,
+  )
+  ours = Maker(
+    "no,material,t,lip\nK1,FKM,-20 to 200,double\nK2,FKM,-20 to 200,single\n",
+    `"material": {"column": "material"}, "t": {"column": "t", "unit": "C"}, "lip": {"column": "lip"}`,
+  )
+  seal_rules = `
+    {"attribute": "material", "must": "equal"},
+    {"attribute": "t", "must": "cover", "unit": "C"},
+    {"attribute": "lip", "must": "equal"}
+    `
+  run = Inputs(theirs, ours, seal_rules).run("--max-blockers 2")
+  expect run.exit_code == 0
+  expect run.stdout == header + """
+    "T1","K2","near_miss","material | t","material | t","","material: ours is FKM and theirs is NBR | t: ours (-20 to 200 C) doesn't cover theirs (-40 to 100 C) | t: theirs (-40 to 100 C) doesn't cover ours (-20 to 200 C)"
+
+    """
 }
 
 test "the last digit decides, however far out it is" {
