@@ -19,28 +19,25 @@ pub type Tolerance = deviations(Term, Term, Joint) | class(iso286.Class)
 // How two deviations are written: "±0.1", "+0.1/-0.1" or "+0.1 -0.1".
 pub type Joint = plus_minus | slash | no_slash
 
-// Where a text is written. A setting, in the rules or the mapping, is in the user's own words.
-pub type Place = cell | cell_of_ratings | setting
+// Where a text is written. A setting, in the rules or the mapping, is in the user's own words, so
+// it may say things that would be in doubt in a catalog's cell.
+pub type Place = cell | setting
 
-// `general` is the tolerance of a number that's written without one.
-pub fn read_amount(text: Str, in_units: Units, place: Place, general: Tolerance? = none) -> Amount {
-  plain_text = plain(text)
-  measure = in_units.wanted.measure
-  var scanner = scan.new(plain_text.trim())
-  _ = scanner.eat_token("Ø") or scanner.eat_token("⌀")
-  first = terms.eat(edit scanner, measure) else fail Unreadable { reason: "isn't a number" }
-  if is_finished(scanner) {
-    tolerance = general else return :single(first.level(in_units.assumed, in_units.wanted))
-    nominal = first.with_unit(in_units.assumed, in_units.wanted)
+// An amount as it's written, before its units are settled.
+type Written = alone(Term) | toleranced(Term, Tolerance) | limits(Term, Term) | slashed(Term, Term)
+
+const in_celsius = Units { assumed: none, wanted: :celsius }
+
+// Reads a catalog's cell. `general` is the tolerance of a number that's written without one.
+pub fn read_amount(text: Str, in_units: Units, general: Tolerance? = none) -> Amount {
+  written = parse_amount(text, in_units.wanted.measure)
+  if written is :alone(size) and general is some(tolerance) {
+    nominal = size.with_unit(in_units.assumed, in_units.wanted)
     return :range(apply_tolerance(nominal, tolerance, in_units))
   }
 
-  if parse_tolerance(scanner.rest, measure) is some(tolerance) {
-    refuse_unclear_tolerance(tolerance, scanner, measure, place)
-    return :range(apply_tolerance(first, tolerance, in_units))
-  }
-
-  :range(read_other_limit(edit scanner, first, in_units))
+  refuse_range_and_peak(written, in_units.wanted.measure)
+  amount_of(written, in_units)
 }
 
 // Replaces a typesetter's dashes and spaces with ASCII's.
@@ -48,9 +45,13 @@ pub fn plain(text: Str) -> Text {
   text.replace("\u{2212}", "-").replace("\u{2013}", "-").replace("\u{a0}", " ")
 }
 
-// Reads a temperature or a span of them, which has to have its unit, into °C.
-pub fn read_temperatures(text: Str, place: Place) -> Interval {
-  match read_amount(text, Units { assumed: none, wanted: :celsius }, place) {
+// Reads a setting's temperature or span of them, which has to have its unit, into °C.
+pub fn read_temperatures(text: Str) -> Interval {
+  span_of(amount_of(parse_amount(text, :temperature), in_celsius))
+}
+
+fn span_of(temperatures: Amount) -> Interval {
+  match temperatures {
     :single(temperature) => Interval.point(temperature)
     :range(span) => span
   }
@@ -74,14 +75,14 @@ pub fn read_points(text: Str, in_units: Units, place: Place) -> List<Point> {
     (amount, some(temperatures)) = entry.cut('@')
       else fail Unreadable { reason: "has a rating with no temperature" }
 
-    :single(rating) = read_amount(amount, in_units, place)
+    :single(rating) = read_half_of_point(amount, in_units, place)
       else fail Unreadable { reason: "has a range where one rating belongs" }
 
     for found in terms.find_all(plain(amount), in_units.wanted.measure) {
       written_units.push(found.term.unit())
     }
 
-    span = read_temperatures(temperatures, place)
+    span = span_of(read_half_of_point(temperatures, in_celsius, place))
     if points.last() is some(last) and span.low.is_at_most(last.temperature) {
       fail Unreadable { reason: "doesn't list its temperatures from cold to hot" }
     }
@@ -99,29 +100,56 @@ pub fn read_points(text: Str, in_units: Units, place: Place) -> List<Point> {
   points
 }
 
-// Refuses what reads as a tolerance, but may be something else. The scanner is at its start.
-fn refuse_unclear_tolerance(
-  tolerance: Tolerance,
-  scanner: Scanner,
-  measure: Measure,
-  place: Place,
-) {
-  :deviations(_, last, joint) = tolerance else return
-
-  // As in "2027-01-02", which a spreadsheet makes of "1/2", or in "25-47-7.5" or "20-22 +0.2".
-  is_at_a_dash = scanner.rest.trim_start().starts_with("-") and not is_at_a_minus_sign(scanner)
-  if is_at_a_dash and joint != :slash {
-    fail Unreadable { reason: "may be a date, or three sizes, or limits and a deviation" }
+// Reads what's before or after a point's "@".
+fn read_half_of_point(text: Str, in_units: Units, place: Place) -> Amount {
+  measure = in_units.wanted.measure
+  written = parse_amount(text, measure)
+  if place == :cell {
+    refuse_range_and_peak(written, measure)
+    refuse_tolerance_not_in_degrees(written, measure)
   }
 
-  // As in "-30 +100/+120".
-  if measure == :temperature and place != :setting and joint != :plus_minus {
+  amount_of(written, in_units)
+}
+
+// "-30 +100/+120" may be -30 to 100, with a peak of 120.
+fn refuse_range_and_peak(written: Written, measure: Measure) {
+  :toleranced(_, :deviations(_, _, joint)) = written else return
+  if measure == :temperature and joint != :plus_minus {
     fail Unreadable { reason: "may be a range of temperatures and a peak" }
   }
+}
 
-  // In "10 @ 20 C ±5", the 5 may be the rating's.
-  if measure == :temperature and place == :cell_of_ratings and last.unit() is none {
+// In "10 @ 20 C ±5", the 5 may be the rating's.
+fn refuse_tolerance_not_in_degrees(written: Written, measure: Measure) {
+  :toleranced(_, :deviations(_, last, _)) = written else return
+  if measure == :temperature and last.unit() is none {
     fail Unreadable { reason: "has a tolerance after @ that may not be the temperature's" }
+  }
+}
+
+// Parsing.
+
+fn parse_amount(text: Str, measure: Measure) -> Written {
+  plain_text = plain(text)
+  var scanner = scan.new(plain_text.trim())
+  _ = scanner.eat_token("Ø") or scanner.eat_token("⌀")
+  first = terms.eat(edit scanner, measure) else fail Unreadable { reason: "isn't a number" }
+  if is_finished(scanner) { return :alone(first) }
+
+  tolerance = parse_tolerance(scanner.rest, measure)
+    else return parse_other_limit(edit scanner, first, measure)
+  refuse_unclear_dash(tolerance, scanner)
+  :toleranced(first, tolerance)
+}
+
+// A dash begins a tolerance only if it's plainly a minus sign, or the deviations have a slash.
+// Otherwise it may be as in "25-47-7.5", "20-22 +0.2" or "2027-01-02", which a spreadsheet makes of
+// "1/2". The scanner is at the tolerance's start.
+fn refuse_unclear_dash(tolerance: Tolerance, scanner: Scanner) {
+  is_at_a_dash = scanner.rest.trim_start().starts_with("-") and not is_at_a_minus_sign(scanner)
+  if is_at_a_dash and tolerance is not :deviations(_, _, :slash) {
+    fail Unreadable { reason: "may be a date, or three sizes, or limits and a deviation" }
   }
 }
 
@@ -161,6 +189,77 @@ fn parse_tolerance(text: Str, measure: Measure) -> Tolerance? {
 }
 
 fn is_deviation(term: Term) -> Bool { term.has_sign or term.amount.sign() == 0 }
+
+// Parses the rest of "24.99 to 25.01", "24.99-25.01" or "1.0000/0.9995".
+fn parse_other_limit(edit scanner: Scanner, first: Term, measure: Measure) -> Written {
+  // "25 -0.1" is probably a lone deviation, and "-40 -10" may end at 10 or at -10.
+  if is_at_a_minus_sign(scanner) { fail unknown_notation(measure) }
+
+  // ".1...5" may end at 5 or at .5.
+  omits_zeros = scanner.text.bytes.first_where(byte => byte.is_digit() or byte == '.') == '.'
+  if omits_zeros and scanner.rest.starts_with("...") { fail unknown_notation(measure) }
+
+  separator = eat_separator(edit scanner) else fail unknown_notation(measure)
+
+  // "0...005" may end at 5 or at .005. A spreadsheet makes three dots into "…" as they're typed.
+  if separator is "..." | "…" and has_needless_zero(scanner.rest) {
+    fail Unreadable { reason: "has three dots, and the last may be a decimal point" }
+  }
+
+  second = terms.eat(edit scanner, measure) else fail unknown_notation(measure)
+  if not is_finished(scanner) { fail unknown_notation(measure) }
+  if separator == "/" { :slashed(first, second) } else { :limits(first, second) }
+}
+
+const limit_separators: List<Text> = ["...", "..", "…", "to", "~", "-", "/"]
+
+fn eat_separator(edit scanner: Scanner) -> Text? {
+  for separator in limit_separators {
+    if scanner.eat_token(separator) { return separator }
+  }
+
+  none
+}
+
+const signs_and_space = ascii_set("+- \t\r\n")
+
+fn has_needless_zero(number: Str) -> Bool {
+  number.trim_start_chars(signs_and_space).bytes is ['0', '0'..='9', ..]
+}
+
+fn unknown_notation(measure: Measure) -> Unreadable {
+  Unreadable { reason: "isn't a known way to write {measure.noun}" }
+}
+
+// Settling units, and working out the limits.
+
+fn amount_of(written: Written, in_units: Units) -> Amount {
+  match written {
+    :alone(size) => :single(size.level(in_units.assumed, in_units.wanted))
+    :toleranced(nominal, tolerance) => :range(apply_tolerance(nominal, tolerance, in_units))
+    :limits(first, second) => {
+      (low, high) = levels_of(first, second, in_units)
+      :range(Interval.of(low, high)
+        else fail Unreadable { reason: "has its limits the wrong way round" })
+    }
+    :slashed(first, second) => {
+      (a, b) = levels_of(first, second, in_units)
+      limits = Interval.between(a, b)
+      if not is_slashed_range(first, second, limits, in_units.wanted) {
+        fail unknown_notation(in_units.wanted.measure)
+      }
+
+      :range(limits)
+    }
+  }
+}
+
+fn levels_of(first: Term, second: Term, in_units: Units) -> (Number, Number) {
+  refuse_unclear_unit(first, second, in_units.assumed)
+  a = first.with_suffix_of(second).level(in_units.assumed, in_units.wanted)
+  b = second.with_suffix_of(first).level(in_units.assumed, in_units.wanted)
+  (a, b)
+}
 
 fn apply_tolerance(nominal: Term, tolerance: Tolerance, in_units: Units) -> Interval {
   match tolerance {
@@ -247,44 +346,6 @@ fn refuse_unclear_unit(first: Term, second: Term, usual_unit: Unit?) {
   }
 }
 
-// Reads the rest of "24.99 to 25.01", "24.99-25.01" or "1.0000/0.9995".
-fn read_other_limit(edit scanner: Scanner, first: Term, in_units: Units) -> Interval {
-  unknown = Unreadable { reason: "isn't a known way to write {in_units.wanted.measure.noun}" }
-
-  // "25 -0.1" is probably a lone deviation, and "-40 -10" may end at 10 or at -10.
-  if is_at_a_minus_sign(scanner) { fail unknown }
-
-  // ".1...5" may end at 5 or at .5.
-  omits_zeros = scanner.text.bytes.first_where(byte => byte.is_digit() or byte == '.') == '.'
-  if omits_zeros and scanner.rest.starts_with("...") { fail unknown }
-
-  separator = eat_separator(edit scanner) else fail unknown
-
-  // "0...005" may end at 5 or at .005. A spreadsheet makes three dots into "…" as they're typed.
-  if separator is "..." | "…" and has_needless_zero(scanner.rest) {
-    fail Unreadable { reason: "has three dots, and the last may be a decimal point" }
-  }
-
-  second = terms.eat(edit scanner, in_units.wanted.measure) else fail unknown
-  if not is_finished(scanner) { fail unknown }
-  refuse_unclear_unit(first, second, in_units.assumed)
-  a = first.with_suffix_of(second).level(in_units.assumed, in_units.wanted)
-  b = second.with_suffix_of(first).level(in_units.assumed, in_units.wanted)
-  if separator != "/" {
-    return Interval.of(a, b) else fail Unreadable { reason: "has its limits the wrong way round" }
-  }
-
-  limits = Interval.between(a, b)
-  if not is_slashed_range(first, second, limits, in_units.wanted) { fail unknown }
-  limits
-}
-
-const signs_and_space = ascii_set("+- \t\r\n")
-
-fn has_needless_zero(number: Str) -> Bool {
-  number.trim_start_chars(signs_and_space).bytes is ['0', '0'..='9', ..]
-}
-
 // A slash also separates alternatives, such as the speeds for grease and for oil, two sizes, such
 // as "25.0/47.0", and one size in two units, such as "1.000/25.4". So it's a range only in
 // "-40/+120" and "1.0000/0.9995". The limits are in `unit`.
@@ -297,14 +358,4 @@ fn is_slashed_range(first: Term, second: Term, limits: Interval, unit: Unit) -> 
     and first.with_suffix_of(second).suffix == second.with_suffix_of(first).suffix
     and limits.high.is_below(limits.low.times(Number(2)))
     and not is_large_for(limits.low, limits.high.minus(limits.low), unit)
-}
-
-const limit_separators: List<Text> = ["...", "..", "…", "to", "~", "-", "/"]
-
-fn eat_separator(edit scanner: Scanner) -> Text? {
-  for separator in limit_separators {
-    if scanner.eat_token(separator) { return separator }
-  }
-
-  none
 }

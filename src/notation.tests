@@ -1,6 +1,6 @@
 // Reads a cell from a column in `assumed`, and writes what it means in `wanted`.
 fn meaning(text: Str, assumed: Unit? = :millimeter, wanted: Unit = :millimeter) -> Text {
-  match read_amount(text, Units { assumed, wanted }, :cell) {
+  match read_amount(text, Units { assumed, wanted }) {
     :single(amount) => "just {amount.text()}"
     :range(limits) => limits.text()
   }
@@ -145,6 +145,32 @@ test "only a length's large deviation needs a unit, which is its own or comes af
 test "what isn't a length is refused" {
   text = each("", "wide", "25 N", "25 MM", "25 m6", "25%", "1,5", "2.5E+1", "25 ±", "25 max", "1/0")
   expect meaning(text) fails Unreadable { .. }
+}
+
+// The warning for a cell, which is a list of ratings if it has an "@".
+fn warning(text: Str, unit: Unit) -> Text {
+  in_units = Units { assumed: unit, wanted: unit }
+  if text.contains("@") {
+    _ = read_points(text, in_units, :cell) catch e { return e.reason }
+  } else {
+    _ = read_amount(text, in_units) catch e { return e.reason }
+  }
+
+  "none"
+}
+
+test warning {
+  "25-47-7.5", :millimeter  => "may be a date, or three sizes, or limits and a deviation"
+  "20-80 +5", :celsius      => "may be a date, or three sizes, or limits and a deviation"
+  "-30 +100/+120", :celsius => "may be a range of temperatures and a peak"
+  "10 @ 20 C +5/-5", :bar   => "may be a range of temperatures and a peak"
+  "10 @ 20 C ±5%", :bar     => "has a tolerance after @ that may not be the temperature's"
+  "10 ±5 @ 20 C", :bar      => "has a range where one rating belongs"
+  "50 0/-12", :millimeter   => "needs a unit after so large a tolerance, which may be in um"
+  "0...005", :millimeter    => "has three dots, and the last may be a decimal point"
+  ".1...005", :millimeter   => "isn't a known way to write a length"
+  "25.0/47.0", :millimeter  => "isn't a known way to write a length"
+  "26 to 25", :millimeter   => "has its limits the wrong way round"
 }
 
 type Micrometers = Int where -999 <= it <= 999

@@ -23,10 +23,10 @@ pub fn Quantity.read(self, text: Str) -> Value {
       fail Unreadable { reason: "depends on temperature, so it can't take the general tolerance" }
     }
 
-    return curve_through(notation.read_points(text, @units, :cell_of_ratings))
+    return curve_through(notation.read_points(text, @units, :cell))
   }
 
-  match notation.read_amount(text, @units, :cell, @general_tolerance) {
+  match notation.read_amount(text, @units, @general_tolerance) {
     :single(amount) if @derating.is_empty() => :single(amount)
     :single(rating) => {
       curve_through(@derating.map(factor => Point {

@@ -93,7 +93,7 @@ fn Entry.to_rule(self, family: [Entry]) -> Rule {
     unit: @unit.map(symbol => parse_unit(symbol)),
     is_required: @required,
     service_temperatures: @at.map(
-      text => invalid.reading(text, () => notation.read_temperatures(text, :setting))
+      text => invalid.reading(text, () => notation.read_temperatures(text))
     ),
     stand_ins: StandIns(@approvals(family), optional),
   }

@@ -79,8 +79,7 @@ test "a unit's other symbols mean the same" {
 test "a symbol in a cell isn't taken for another that it begins with" {
   owner = each(Unit.all)
   for symbol in owner.symbols.words() {
-    amount =
-      notation.read_amount("7 {symbol}", notation.Units { assumed: none, wanted: owner }, :cell)
+    amount = notation.read_amount("7 {symbol}", notation.Units { assumed: none, wanted: owner })
     expect amount == :single(Number(7))
   }
 }
