@@ -195,16 +195,11 @@ fn parse_other_limit(edit scanner: Scanner, first: Term, measure: Measure) -> Wr
   // "25 -0.1" is probably a lone deviation, and "-40 -10" may end at 10 or at -10.
   if is_at_a_minus_sign(scanner) { fail unknown_notation(measure) }
 
-  // ".1...5" may end at 5 or at .5.
-  omits_zeros = scanner.text.bytes.first_where(byte => byte.is_digit() or byte == '.') == '.'
-  if omits_zeros and scanner.rest.starts_with("...") { fail unknown_notation(measure) }
-
+  first_limit = scanner.text_since(0)
   separator = eat_separator(edit scanner) else fail unknown_notation(measure)
 
-  // "0...005" may end at 5 or at .005. A spreadsheet makes three dots into "…" as they're typed.
-  if separator is "..." | "…" and has_needless_zero(scanner.rest) {
-    fail Unreadable { reason: "has three dots, and the last may be a decimal point" }
-  }
+  // A spreadsheet makes three dots into "…" as they're typed.
+  if separator is "..." | "…" { refuse_unclear_dots(first_limit, scanner, measure) }
 
   second = terms.eat(edit scanner, measure) else fail unknown_notation(measure)
   if not is_finished(scanner) { fail unknown_notation(measure) }
@@ -219,6 +214,23 @@ fn eat_separator(edit scanner: Scanner) -> Text? {
   }
 
   none
+}
+
+// The last of three dots may be a decimal point, so ".1...5" may end at .5 and "0...005" at .005.
+// The first limit hints at that only if the dots are typed right after it. The scanner is past
+// them.
+fn refuse_unclear_dots(first_limit: Str, scanner: Scanner, measure: Measure) {
+  if begins_with_point(first_limit) and scanner.text_since(first_limit.size) == "..." {
+    fail unknown_notation(measure)
+  }
+
+  if has_needless_zero(scanner.rest) {
+    fail Unreadable { reason: "has three dots, and the last may be a decimal point" }
+  }
+}
+
+fn begins_with_point(number: Str) -> Bool {
+  number.bytes.first_where(byte => byte.is_digit() or byte == '.') == '.'
 }
 
 const signs_and_space = ascii_set("+- \t\r\n")

@@ -76,7 +76,7 @@ test "a unit has to be a whole word" {
 
 test "three dots are refused where the last may be a decimal point" {
   expect meaning(each("-.1...5", "+.1...5", "Ø.1...5")) fails Unreadable { .. }
-  expect meaning(each("-0.1...5", "-.1 ... 5", "-.1..5")) == "-0.1 to 5"
+  expect meaning(each("-0.1...5", "-.1 ... 5", "-.1…5", "-.1..5")) == "-0.1 to 5"
 }
 
 test "one size in two units, or a tolerance alone, isn't a range" {
