@@ -33,11 +33,11 @@ pub fn read_amount(text: Str, in_units: Units, general: Tolerance? = none) -> Am
   written = parse_amount(text, in_units.wanted.measure)
   if written is :alone(size) and general is some(tolerance) {
     nominal = size.with_unit(in_units.assumed, in_units.wanted)
-    return :range(apply_tolerance(nominal, tolerance, in_units))
+    return :range(apply_tolerance(nominal, tolerance, in_units, :setting))
   }
 
   refuse_range_and_peak(written, in_units.wanted.measure)
-  amount_of(written, in_units)
+  amount_of(written, in_units, :cell)
 }
 
 // Replaces a typesetter's dashes and spaces with ASCII's.
@@ -47,7 +47,7 @@ pub fn plain(text: Str) -> Text {
 
 // Reads a setting's temperature or span of them, which has to have its unit, into °C.
 pub fn read_temperatures(text: Str) -> Interval {
-  span_of(amount_of(parse_amount(text, :temperature), in_celsius))
+  span_of(amount_of(parse_amount(text, :temperature), in_celsius, :setting))
 }
 
 fn span_of(temperatures: Amount) -> Interval {
@@ -63,6 +63,8 @@ pub fn read_general_tolerance(text: Str, in_units: Units) -> Tolerance {
   tolerance = parse_tolerance(text, wanted.measure)
     else fail Unreadable { reason: "isn't a tolerance of {wanted.measure.noun}" }
   :deviations(written_first, written_second, joint) = tolerance else return tolerance
+
+  // Both terms get their unit now, so that neither takes a cell's.
   (first, second) = share_suffix(written_first, written_second, in_units.assumed)
   for term in [first, second] { _ = term.deviation(Number(0), none, wanted) }
   :deviations(first, second, joint)
@@ -109,7 +111,7 @@ fn read_half_of_point(text: Str, in_units: Units, place: Place) -> Amount {
     refuse_tolerance_not_in_degrees(written, measure)
   }
 
-  amount_of(written, in_units)
+  amount_of(written, in_units, place)
 }
 
 // "-30 +100/+120" may be -30 to 100, with a peak of 120.
@@ -217,8 +219,7 @@ fn eat_separator(edit scanner: Scanner) -> Text? {
 }
 
 // The last of three dots may be a decimal point, so ".1...5" may end at .5 and "0...005" at .005.
-// The first limit hints at that only if the dots are typed right after it. The scanner is past
-// them.
+// The first limit counts only if plain dots come right after it. The scanner is past the dots.
 fn refuse_unclear_dots(first_limit: Str, scanner: Scanner, measure: Measure) {
   if begins_with_point(first_limit) and scanner.text_since(first_limit.size) == "..." {
     fail unknown_notation(measure)
@@ -245,10 +246,10 @@ fn unknown_notation(measure: Measure) -> Unreadable {
 
 // Settling units, and working out the limits.
 
-fn amount_of(written: Written, in_units: Units) -> Amount {
+fn amount_of(written: Written, in_units: Units, place: Place) -> Amount {
   match written {
     :alone(size) => :single(size.level(in_units.assumed, in_units.wanted))
-    :toleranced(nominal, tolerance) => :range(apply_tolerance(nominal, tolerance, in_units))
+    :toleranced(nominal, tolerance) => :range(apply_tolerance(nominal, tolerance, in_units, place))
     :limits(first, second) => {
       (low, high) = levels_of(first, second, in_units)
       :range(Interval.of(low, high)
@@ -273,9 +274,18 @@ fn levels_of(first: Term, second: Term, in_units: Units) -> (Number, Number) {
   (a, b)
 }
 
-fn apply_tolerance(nominal: Term, tolerance: Tolerance, in_units: Units) -> Interval {
+fn apply_tolerance(nominal: Term, tolerance: Tolerance, in_units: Units, place: Place) -> Interval {
   match tolerance {
-    :deviations(first, second, _) => apply_deviations(nominal, first, second, in_units)
+    :deviations(first, second, _) => {
+      spread = settle_units(nominal, first, second, in_units)
+
+      // A general tolerance is a setting, so it may be of any size.
+      if place == :cell {
+        refuse_large_bare_deviation(first, second, spread, in_units.wanted)
+      }
+
+      spread.limits()
+    }
     :class(class) => {
       limits = class.limits(nominal.level(in_units.assumed, :millimeter))
         else fail Unreadable { reason: "is outside the sizes that have ISO classes here" }
@@ -294,55 +304,6 @@ fn share_suffix(first: Term, second: Term, usual_unit: Unit?) -> (Term, Term) {
   (first.with_suffix_of(second), second.with_suffix_of(first))
 }
 
-fn apply_deviations(
-  nominal: Term,
-  written_first: Term,
-  written_second: Term,
-  in_units: Units,
-) -> Interval {
-  (first, second) =
-    share_suffix(written_first, written_second, nominal.unit() else in_units.assumed)
-  trailing = second.unit()
-  if nominal.suffix is none
-      and trailing is some(written)
-      and not can_share(written, in_units.assumed) {
-    fail Unreadable {
-      reason: "needs a unit on its nominal value, which may not be its tolerance's",
-    }
-  }
-
-  unit = nominal.unit() else in_units.assumed else trailing
-  size = nominal.level(unit, in_units.wanted)
-  a = first.deviation(size, unit, in_units.wanted)
-  b = second.deviation(size, unit, in_units.wanted)
-
-  // Bearing catalogs write "50 0/-12" for 12 µm. Only a unit after the pair is for both numbers.
-  if in_units.wanted.measure == :length and written_second.suffix is none {
-    if is_large_for(size, b, in_units.wanted)
-        or (written_first.suffix is none and is_large_for(size, a, in_units.wanted)) {
-      fail Unreadable { reason: "needs a unit after so large a tolerance, which may be in um" }
-    }
-  }
-
-  Interval.between(size.plus(a), size.plus(b))
-}
-
-// Whether a difference is more than 1 mm, and also more than 2% of the size. Both are in `unit`.
-fn is_large_for(size: Number, difference: Number, unit: Unit) -> Bool {
-  size.abs().times(Number(2, 100)).is_below(difference.abs())
-    and units.convert_difference(Number(1), :millimeter, unit).is_below(difference.abs())
-}
-
-// Whether a nominal value with no unit is surely in the unit of its tolerance. In a column of
-// millimeters, "1 ±0.001 in" is probably an inch, but in any column "25 ±10 um" is probably 25 mm.
-fn can_share(tolerance_unit: Unit, column_unit: Unit?) -> Bool {
-  if column_unit is some(unit) {
-    unit == tolerance_unit
-  } else {
-    tolerance_unit is not (:micrometer | :thou)
-  }
-}
-
 // A unit after a pair is for both, but one after the first may be for it alone. In a column of °F,
 // "-40 C to 212" may end at 212 °C or at 212 °F.
 fn refuse_unclear_unit(first: Term, second: Term, usual_unit: Unit?) {
@@ -356,6 +317,65 @@ fn refuse_unclear_unit(first: Term, second: Term, usual_unit: Unit?) {
   if not is_clear {
     fail Unreadable { reason: "needs a unit on its last number" }
   }
+}
+
+// A size and its two deviations, all in the wanted unit.
+data Spread { size: Number, first: Number, second: Number }
+
+fn Spread.limits(self) -> Interval { Interval.between(@size.plus(@first), @size.plus(@second)) }
+
+fn settle_units(
+  nominal: Term,
+  written_first: Term,
+  written_second: Term,
+  in_units: Units,
+) -> Spread {
+  (first, second) =
+    share_suffix(written_first, written_second, nominal.unit() else in_units.assumed)
+  unit = nominal_unit(nominal, second.unit(), in_units.assumed)
+  size = nominal.level(unit, in_units.wanted)
+  Spread {
+    size,
+    first: first.deviation(size, unit, in_units.wanted),
+    second: second.deviation(size, unit, in_units.wanted),
+  }
+}
+
+// The unit of a nominal value, which is also that of a bare deviation.
+fn nominal_unit(nominal: Term, tolerance_unit: Unit?, column_unit: Unit?) -> Unit? {
+  if nominal.suffix is none and tolerance_unit is some(unit) and not can_share(unit, column_unit) {
+    fail Unreadable {
+      reason: "needs a unit on its nominal value, which may not be its tolerance's",
+    }
+  }
+
+  nominal.unit() else column_unit else tolerance_unit
+}
+
+// Whether a nominal value with no unit is surely in the unit of its tolerance. In a column of
+// millimeters, "1 ±0.001 in" is probably an inch, but in any column "25 ±10 um" is probably 25 mm.
+fn can_share(tolerance_unit: Unit, column_unit: Unit?) -> Bool {
+  if column_unit is some(unit) {
+    unit == tolerance_unit
+  } else {
+    tolerance_unit is not (:micrometer | :thou)
+  }
+}
+
+// Bearing catalogs write "50 0/-12" for 12 µm. The terms are as they were written, and only a unit
+// after the pair is for both.
+fn refuse_large_bare_deviation(first: Term, second: Term, spread: Spread, unit: Unit) {
+  if unit.measure != :length or second.suffix is not none { return }
+  if is_large_for(spread.size, spread.second, unit)
+      or (first.suffix is none and is_large_for(spread.size, spread.first, unit)) {
+    fail Unreadable { reason: "needs a unit after so large a tolerance, which may be in um" }
+  }
+}
+
+// Whether a difference is more than 1 mm, and also more than 2% of the size. Both are in `unit`.
+fn is_large_for(size: Number, difference: Number, unit: Unit) -> Bool {
+  size.abs().times(Number(2, 100)).is_below(difference.abs())
+    and units.convert_difference(Number(1), :millimeter, unit).is_below(difference.abs())
 }
 
 // A slash also separates alternatives, such as the speeds for grease and for oil, two sizes, such
