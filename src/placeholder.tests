@@ -50,6 +50,21 @@ test "a spreadsheet's error, in any language, is a value that isn't known" {
   expect Placeholder.parse(error) == :unknown
 }
 
+test is_spreadsheet_error {
+  "#nv"      => true
+  "(#ref!)"  => true
+  "#div/0!"  => true
+  "#2?."     => true
+  "#n/a 2"   => true
+  "'err:502" => true
+  "#2"       => false
+  "#2!x"     => false
+  "ref!"     => false
+  "n/a 2"    => false
+  "b#"       => false
+  "err"      => false
+}
+
 // All that Unicode calls punctuation, and the symbols that are typed as quotation marks or slashes,
 // or to set a word off.
 fn every_punctuation_mark() -> List<Char> {
