@@ -1,5 +1,5 @@
-// Sorts our parts into groups that a rule with approvals can't tell apart. Such a rule looks at a
-// part's word, and at whether it has the values that the approvals need.
+// Sorts our parts into groups that one rule can't tell apart, so that each group is judged once. A
+// rule looks at a part's value, and if it has approvals, at whether the part has what those need.
 import ./pairing { Part, accepts, waived_rules }
 import ./rule { Rule, Value }
 import ./stand_ins
@@ -14,11 +14,11 @@ fn presence_of(value: Value) -> Presence {
   }
 }
 
-data Likeness { word: Value, needed: List<Presence> }
+data Likeness { value: Value, needed: List<Presence> }
 
 spec fn describes(likeness: Likeness, rules: [Rule], i: Int, part: Part) -> Bool {
   needs = rules[i].stand_ins.needs
-  likeness.word == part.values[i]
+  likeness.value == part.values[i]
     and likeness.needed.size == needs.size
     and every k, need in needs {
       0 <= need < part.values.size and likeness.needed[k] == presence_of(part.values[need])
@@ -64,19 +64,23 @@ fn likeness_of(rules: [Rule], i: Size, part: Part) -> Likeness {
   claim describes(result, rules, i, part)
 
   Likeness {
-    word: part.values[i],
+    value: part.values[i],
     needed: rules[i].stand_ins.needs.map(need => presence_of(part.values[need])),
   }
 }
 
-// The part at position p is like the one at `examples[group_at[p]]`.
-pub data Groups { examples: List<Size>, group_at: List<Size> }
+pub data Groups {
+  group_at: List<Size>,  // for each part
+  examples: List<Size>,  // for each group, the position of one of its parts
+  values: List<Value>,  // for each group, its parts' value, kept here so that they're quick to scan
+}
 
 pub spec fn Groups.sorts(self, rules: [Rule], i: Int, parts: [Part]) -> Bool {
-  @group_at.size == parts.size and every p, part in parts {
+  @group_at.size == parts.size and @values.size == @examples.size and every p, part in parts {
     @group_at[p] < @examples.size
       and @examples[@group_at[p]] < parts.size
       and are_alike(rules, i, parts[@examples[@group_at[p]]], part)
+      and @values[@group_at[p]] == part.values[i]
   }
 }
 
@@ -85,21 +89,23 @@ pub fn Groups.new(rules: [Rule], i: Size, parts: [Part]) -> Groups {
 
   claim result.sorts(rules, i, parts)
 
-  var groups = Groups { examples: [], group_at: [] }, numbers = Map<Likeness, Size>()
+  var groups = Groups { group_at: [], examples: [], values: [] }, numbers = Map<Likeness, Size>()
   for p, part in parts {
+    invariant groups.values.size == groups.examples.size
     invariant every likeness, group in numbers {
       group < groups.examples.size
         and groups.examples[group] < p
         and describes(likeness, rules, i, parts[groups.examples[group]])
+        and groups.values[group] == likeness.value
     }
 
-    likeness = likeness_of(rules, i, part)
-    if not numbers.has(likeness) {
-      numbers[likeness] = groups.examples.size
+    group: Size = numbers.get_or_insert(likeness_of(rules, i, part), groups.examples.size)
+    if group == groups.examples.size {
       groups.examples.push(p)
+      groups.values.push(part.values[i])
     }
 
-    groups.group_at.push(numbers[likeness])
+    groups.group_at.push(group)
   }
 
   groups

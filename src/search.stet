@@ -1,60 +1,52 @@
 // Finds the parts of ours that are worth listing beside one of theirs.
 //
-// Catalogs repeat their sizes and materials, so each distinct value of those is judged just once
-// for each part of theirs. That rules out nearly all of our parts. A rule with approvals takes
-// longer to judge, so it's only tried on those that are left, once for each group of parts that are
-// alike to it. The rest are compared in full.
+// Catalogs repeat their sizes and words, so our parts are sorted into groups that a rule can't tell
+// apart, and a group is judged at most once for each part of theirs. That rules out nearly all of
+// our parts. The rest are compared in full.
 import ./groups { Groups, alike_fare_alike }
 import ./pairing { Part, Relation, accepts, blocker_count, relation_of, stand_in_count }
 import ./rule { Rule, Value, allows }
 
-// One attribute of all our parts. The part at position p has `distinct[value_at[p]]`.
-type Column { distinct: List<Value>, value_at: List<Size> }
+// How a rule helps to rule parts out before they're compared in full.
+type Screen =
+  | by_value(Groups)  // Every group is judged first.
+  // These take longer, so only the groups of the parts that are left are judged.
+  | by_approvals(Groups)
+  | unscreened  // The rule seldom blocks both directions, so it would rule out few.
 
-spec fn Column.lists(self, parts: [Part], attribute: Int) -> Bool {
-  @value_at.size == parts.size and every p, part in parts {
-    attribute < part.values.size
-      and @value_at[p] < @distinct.size
-      and @distinct[@value_at[p]] == part.values[attribute]
+fn Screen.new(rules: [Rule], i: Size, parts: [Part]) -> Screen {
+  require i < rules.size and parts.all(part => part.values.size == rules.size)
+
+  claim result.suits(rules, i, parts)
+
+  if not rules[i].stand_ins.approvals().is_empty() { return :by_approvals(Groups(rules, i, parts)) }
+  if rules[i].demand is :equal | :fit_within {
+    :by_value(Groups(rules, i, parts))
+  } else {
+    :unscreened
   }
 }
 
-fn Column.new(parts: [Part], attribute: Size) -> Column {
-  claim result.lists(parts, attribute)
-
-  var column = Column { distinct: [], value_at: [] }, positions = Map<Value, Size>()
-  for part in parts {
-    invariant every value, at in positions {
-      at < column.distinct.size and column.distinct[at] == value
-    }
-
-    value = part.values[attribute]
-    if not positions.has(value) {
-      positions[value] = column.distinct.size
-      column.distinct.push(value)
-    }
-
-    column.value_at.push(positions[value])
+spec fn Screen.suits(self, rules: [Rule], i: Int, parts: [Part]) -> Bool {
+  match self {
+    :by_value(groups) => not lists_approvals(rules[i]) and groups.sorts(rules, i, parts)
+    :by_approvals(groups) => lists_approvals(rules[i]) and groups.sorts(rules, i, parts)
+    :unscreened => not lists_approvals(rules[i])
   }
-
-  column
 }
 
-// Our parts of one family. There's a column for each rule that's likely to rule out many of them.
+spec fn lists_approvals(by: Rule) -> Bool { not by.stand_ins.approvals().is_empty() }
+
+// Our parts of one family.
 pub type Stock {
   pub readonly rules: List<Rule>,
   pub readonly parts: List<Part>,
   pub readonly max_blockers: Size,
-  columns: Map<Size, Column>,
-  groups: List<Groups?>,  // for each rule, if it has approvals
+  screens: List<Screen>,  // for each rule
 }
   claim every part in @parts { part.values.size == @rules.size }
-  claim every i, column in @columns {
-    i < @rules.size and @rules[i].stand_ins.approvals().is_empty() and column.lists(@parts, i)
-  }
-  claim @groups.size == @rules.size and every i, maybe_groups in @groups {
-    if maybe_groups is some(groups) { not @columns.has(i) and groups.sorts(@rules, i, @parts) }
-  }
+  claim @screens.size == @rules.size
+    and every i, screen in @screens { screen.suits(@rules, i, @parts) }
 
 // `position` is in `Stock.parts`, and `stand_ins` counts our words that stand in for theirs.
 pub data Found { position: Size, relation: Relation, stand_ins: Int }
@@ -64,18 +56,8 @@ pub fn Stock.new(rules: [Rule], take parts: List<Part>, max_blockers: Size) -> S
 
   claim result.rules == rules and result.parts == old parts and result.max_blockers == max_blockers
 
-  var columns = Map<Size, Column>()
-  for i, each_rule in rules {
-    if each_rule.demand is :equal | :fit_within and each_rule.stand_ins.approvals().is_empty() {
-      columns[i] = Column(parts, i)
-    }
-  }
-
-  groups = List.filled_by(rules.size, i => {
-    if rules[i].stand_ins.approvals().is_empty() { none } else { Groups(rules, i, parts) }
-  })
-
-  Stock { rules: copy rules, parts, max_blockers, columns, groups }
+  screens = List.filled_by(rules.size, i => Screen(rules, i, parts))
+  Stock { rules: copy rules, parts, max_blockers, screens }
 }
 
 // The closest relations come first, then the fewest stand-ins, and then the catalog's order
@@ -121,8 +103,11 @@ pub fn Stock.find(self, theirs: Part) -> List<Found> {
   }
 
   var found = List<Found>()
-  var judged: Judged =
-    @groups.map(groups => List<Blocked?>.filled(groups?.examples.size else 0, none))
+  var judged: Judged = @screens.map(screen => {
+    size = if screen is :by_approvals(groups) { groups.examples.size } else { 0 }
+    List<Blocked?>.filled(size, none)
+  })
+
   for position, sure_blockers in @count_sure_blockers(theirs) {
     invariant every p in 0..position {
       if @relation_at(p, theirs) is not none {
@@ -147,7 +132,10 @@ pub fn Stock.find(self, theirs: Part) -> List<Found> {
     proof counts_add_up(self, theirs, @parts[position], @rules.size)
 
     if sure_blockers > @max_blockers { continue }
-    if @words_rule_out(edit judged, position, theirs, @max_blockers - sure_blockers) { continue }
+    if @approvals_rule_out(edit judged, position, theirs, @max_blockers - sure_blockers) {
+      continue
+    }
+
     relation = pairing.relate(@rules, theirs, @parts[position], @max_blockers) else continue
     stand_ins = pairing.count_stand_ins(@rules, @parts[position], theirs)
     found.push(Found { position, relation, stand_ins })
@@ -160,7 +148,7 @@ pub spec fn Stock.relation_at(self, position: Int, theirs: Part) -> Relation? {
   relation_of(@rules, theirs, @parts[position], @max_blockers)
 }
 
-// Counts, for each of our parts, the columns that block both directions.
+// Counts, for each of our parts, the rules screened by value that block both directions.
 fn Stock.count_sure_blockers(self, theirs: Part) -> List<Int> {
   require theirs.values.size == @rules.size
 
@@ -170,7 +158,7 @@ fn Stock.count_sure_blockers(self, theirs: Part) -> List<Int> {
   for i, each_rule in @rules {
     invariant @are_lower_bounds(counts, theirs, i)
 
-    column = @columns.get(i) else continue
+    :by_value(groups) = @screens[i] else continue
     prove every ours in @parts {
       not pairing.has_approval(@rules, i, ours, theirs)
         and not pairing.has_approval(@rules, i, theirs, ours)
@@ -179,7 +167,7 @@ fn Stock.count_sure_blockers(self, theirs: Part) -> List<Int> {
       pairing.only_approvals_stand_in(@rules, i, theirs, ours)
     }
 
-    add_blockers(edit counts, column, each_rule, theirs.values[i])
+    add_blockers(edit counts, groups, each_rule, theirs.values[i])
   }
 
   counts
@@ -187,19 +175,21 @@ fn Stock.count_sure_blockers(self, theirs: Part) -> List<Int> {
 
 spec fn Stock.are_lower_bounds(self, counts: [Int], theirs: Part, n: Int) -> Bool {
   counts.size == @parts.size and every p, ours in @parts {
-    counts[p] <= @column_blockers(ours, theirs, n)
-      and counts[p] <= @column_blockers(theirs, ours, n)
+    counts[p] <= @blockers_without_approvals(ours, theirs, n)
+      and counts[p] <= @blockers_without_approvals(theirs, ours, n)
   }
 }
 
 // How many of the first `n` rules have no approvals, and stand in the way.
-spec fn Stock.column_blockers(self, replacement: Part, original: Part, n: Int) -> Int {
-  range_list(0, n).count(i => @groups[i] is none and not accepts(@rules, i, replacement, original))
+spec fn Stock.blockers_without_approvals(self, replacement: Part, original: Part, n: Int) -> Int {
+  range_list(0, n)
+    .count(i => not lists_approvals(@rules[i]) and not accepts(@rules, i, replacement, original))
 }
 
-spec fn Stock.word_blockers(self, replacement: Part, original: Part, n: Int) -> Int {
+// How many of the first `n` rules have approvals, and stand in the way.
+spec fn Stock.blockers_with_approvals(self, replacement: Part, original: Part, n: Int) -> Int {
   range_list(0, n)
-    .count(i => @groups[i] is not none and not accepts(@rules, i, replacement, original))
+    .count(i => lists_approvals(@rules[i]) and not accepts(@rules, i, replacement, original))
 }
 
 proof fn counts_add_up(stock: Stock, replacement: Part, original: Part, n: Size) {
@@ -207,34 +197,35 @@ proof fn counts_add_up(stock: Stock, replacement: Part, original: Part, n: Size)
   require n <= stock.rules.size
 
   claim blocker_count(stock.rules, replacement, original, n)
-    == stock.column_blockers(replacement, original, n)
-      + stock.word_blockers(replacement, original, n)
+    == stock.blockers_without_approvals(replacement, original, n)
+      + stock.blockers_with_approvals(replacement, original, n)
 }
 
-fn add_blockers(edit counts: List<Int>, column: Column, by: Rule, theirs: Value) {
+fn add_blockers(edit counts: List<Int>, groups: Groups, by: Rule, theirs: Value) {
   claim counts.size == old counts.size
   claim every p in 0..counts.size {
-    ours = column.distinct[column.value_at[p]]
+    ours = groups.values[groups.group_at[p]]
     counts[p]
       == (old counts)[p] + if allows(by, ours, theirs) or allows(by, theirs, ours) { 0 } else { 1 }
   }
 
   blocks =
-    column.distinct.map(ours => by.judge(ours, theirs).blocks and by.judge(theirs, ours).blocks)
+    groups.values.map(ours => by.judge(ours, theirs).blocks and by.judge(theirs, ours).blocks)
   for p in 0..counts.size {
-    counts[p] += if blocks[column.value_at[p]] { 1 } else { 0 }
+    counts[p] += if blocks[groups.group_at[p]] { 1 } else { 0 }
   }
 }
 
 // Whether one rule keeps our part from replacing theirs, and the reverse.
 data Blocked { ours: Bool, theirs: Bool }
 
-// For each rule, what's known so far of each of its groups, beside one part of theirs.
+// For each rule with approvals, what's known so far of each of its groups, beside one part of
+// theirs.
 type Judged = List<List<Blocked?>>
 
 spec fn Stock.is_known_rightly(self, judged: Judged, theirs: Part) -> Bool {
-  judged.size == @groups.size and every i, maybe_groups in @groups {
-    if maybe_groups is some(groups) {
+  judged.size == @screens.size and every i, screen in @screens {
+    if screen is :by_approvals(groups) {
       judged[i].size == groups.examples.size and every group, example in groups.examples {
         if judged[i][group] is some(blocked) {
           example < @parts.size
@@ -248,7 +239,7 @@ spec fn Stock.is_known_rightly(self, judged: Judged, theirs: Part) -> Bool {
 
 // Whether more than `limit` of the rules with approvals block each direction, for our part at
 // `position`. An approval often works one way only, so the directions are counted apart.
-fn Stock.words_rule_out(
+fn Stock.approvals_rule_out(
   self,
   edit judged: Judged,
   position: Size,
@@ -261,17 +252,17 @@ fn Stock.words_rule_out(
   spec ours = @parts[position]
   claim @is_known_rightly(judged, theirs)
   claim if result {
-    @word_blockers(ours, theirs, @rules.size) > limit
-      and @word_blockers(theirs, ours, @rules.size) > limit
+    @blockers_with_approvals(ours, theirs, @rules.size) > limit
+      and @blockers_with_approvals(theirs, ours, @rules.size) > limit
   }
 
   var against_ours = 0, against_theirs = 0
-  for i, maybe_groups in @groups {
+  for i, screen in @screens {
     invariant @is_known_rightly(judged, theirs)
-    invariant against_ours == @word_blockers(ours, theirs, i)
-    invariant against_theirs == @word_blockers(theirs, ours, i)
+    invariant against_ours == @blockers_with_approvals(ours, theirs, i)
+    invariant against_theirs == @blockers_with_approvals(theirs, ours, i)
 
-    groups = maybe_groups else continue
+    :by_approvals(groups) = screen else continue
     group = groups.group_at[position]
     proof alike_fare_alike(@rules, i, @parts[groups.examples[group]], ours, theirs)
     edit known = judged[i][group]
