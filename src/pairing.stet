@@ -6,7 +6,13 @@ import ./stand_ins { Chain, is_approved, is_usable_chain }
 // A part has a value for each of its family's rules, in the rules' order.
 pub data Part { number: Text, family: Text, values: List<Value> }
 
-pub type Relation = equivalent | ours_replaces_theirs | theirs_replaces_ours | near_miss
+// The report lists pairs by their rank, lowest first. The summary counts them in the order below.
+pub table Relation     | rank: Int {
+  equivalent           | 0
+  ours_replaces_theirs | 1
+  theirs_replaces_ours | 2
+  near_miss            | 3
+}
 
 // There's a rule at `i`, and both parts are laid out for these rules.
 spec fn has_values(rules: [Rule], i: Int, a: Part, b: Part) -> Bool {

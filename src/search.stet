@@ -141,7 +141,8 @@ pub fn Stock.find(self, theirs: Part) -> List<Found> {
     found.push(Found { position, relation, stand_ins })
   }
 
-  found.sorted_by(pair => (Int(pair.relation), pair.stand_ins))
+  // The sort is stable, so ties stay in the catalog's order.
+  found.sorted_by(pair => (pair.relation.rank, pair.stand_ins))
 }
 
 pub spec fn Stock.relation_at(self, position: Int, theirs: Part) -> Relation? {
