@@ -1,18 +1,62 @@
 // Says in words why an attribute blocks a substitution, or what stands in for what.
+import ./interval { limits_text }
 import ./number { texts_apart }
+import ./pairing { Part }
 import ./rule { Rule, Value }
 import ./units { Unit }
 
+// The side whose part is the replacement.
 pub type Side = ours | theirs
 
 fn Side.other(self) -> Side {
   if self == :ours { :theirs } else { :ours }
 }
 
+// Returns the replacement's, and then the original's.
+fn Side.roles<T>(self, ours: T, theirs: T) -> (read T, read T) {
+  if self == :ours { (ours, theirs) } else { (theirs, ours) }
+}
+
+// The positions of the rules that block each direction of a pair, and of those that were skipped.
+pub data Findings { against_ours: List<Int>, against_theirs: List<Int>, unchecked: List<Int> }
+
+// Gives each direction's reasons and stand-ins, in the rules' order.
+pub fn details(
+  rules: [Rule],
+  ours: Part,
+  theirs: Part,
+  findings: Findings,
+  max_blockers: Size,
+) -> List<Text> {
+  unchecked = findings.unchecked
+  var said = List<Text>()
+  for side in [Side.ours, :theirs] {
+    (blockers, _) = side.roles(findings.against_ours, findings.against_theirs)
+
+    // Reasons for a direction that's far from working would bury those that someone can act on.
+    if blockers.size > max_blockers { continue }
+    (replacement, original) = side.roles(ours, theirs)
+    for i, by in rules {
+      our_value = ours.values[i]
+      their_value = theirs.values[i]
+      if blockers.has(i) {
+        said.push_unique(
+          unmet_needs(by, our_value, their_value, side, unchecked, family: rules)
+            else explain(by, our_value, their_value, side)
+        )
+      } else if pairing.stands_in(rules, i, replacement, original) {
+        said.push(stand_in(by, our_value, their_value, side, unchecked))
+      }
+    }
+  }
+
+  said
+}
+
 // Explains why the part on `side` can't replace the other. A reason that holds in both directions
 // has the same words in both, so that a report can give it once.
-pub fn explain(by: Rule, ours: Value, theirs: Value, side: Side) -> Text {
-  (replacement, original) = if side == :ours { (ours, theirs) } else { (theirs, ours) }
+fn explain(by: Rule, ours: Value, theirs: Value, side: Side) -> Text {
+  (replacement, original) = side.roles(ours, theirs)
   unit = by.unit else :number
   reason = match by.judge(replacement, original) {
     :passed | :unchecked => panic("only a blocker is explained")
@@ -51,31 +95,29 @@ pub fn stand_in(by: Rule, ours: Value, theirs: Value, side: Side, unchecked: [In
   text
 }
 
-// Explains a blocker under rule `i` by what its best chain lacks, or returns none if it has no
-// chain.
-pub fn unmet_needs(
-  rules: [Rule],
-  i: Size,
+// Explains a blocker by what its best chain lacks, or returns none if it has no chain. The rules of
+// the `family` give the needs their names.
+fn unmet_needs(
+  by: Rule,
   ours: Value,
   theirs: Value,
   side: Side,
   unchecked: [Int],
+  family: [Rule],
 ) -> Text? {
-  by = rules[i]
   (offered, wanted) = try words_of(ours, theirs, side)
   chain = try by.stand_ins.best_chain(offered, wanted, [])
   lacking = unchecked
     .filter(need => chain.any(a => by.stand_ins.approvals()[a].needs.has(need)))
-    .map(need => rules[need].attribute)
+    .map(need => family[need].attribute)
   "{by.attribute}: {side.name} ({offered}) can't stand in for {side.other().name} ({wanted}) "
     + "without {lacking.join(" and ")}"
 }
 
 // Returns the word on `side`, and then the other.
 fn words_of(ours: Value, theirs: Value, side: Side) -> (Str, Str)? {
-  :word(our_word) = ours else return none
-  :word(their_word) = theirs else return none
-  if side == :ours { (our_word, their_word) } else { (their_word, our_word) }
+  (:word(offered), :word(wanted)) = side.roles(ours, theirs) else return none
+  (offered, wanted)
 }
 
 fn whose(ours: Value, theirs: Value, is_at_fault: fn(Value) -> Bool) -> Str {
@@ -112,8 +154,4 @@ fn texts_of(a: Value, b: Value, unit: Unit) -> (Text, Text) {
   (a_low, b_low) = texts_apart(a.low(), b.low())
   (a_high, b_high) = texts_apart(a.high(), b.high())
   (unit.label(limits_text(a_low, a_high)), unit.label(limits_text(b_low, b_high)))
-}
-
-fn limits_text(low: Str, high: Str) -> Text {
-  if low == high { low } else { "{low} to {high}" }
 }

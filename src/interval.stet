@@ -55,6 +55,11 @@ pub fn Interval.overlap(self, other: Interval) -> Interval? {
 
 pub fn Interval.text(self) -> Text {
   (low, high) = number.texts_apart(@low, @high)
+  limits_text(low, high)
+}
+
+// Joins two limits that have been written out already.
+pub fn limits_text(low: Str, high: Str) -> Text {
   if low == high { low } else { "{low} to {high}" }
 }
 

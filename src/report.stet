@@ -1,6 +1,6 @@
 // The cross-reference: a CSV file with a row for each pair of parts that's worth listing.
 import csv
-import ./explain { Side }
+import ./explain { Findings }
 import ./offers
 import ./pairing { Part, Relation }
 import ./rule { Rule }
@@ -78,36 +78,20 @@ fn unmatched_row(theirs: Part, details: Str) -> List<Text> {
 fn pair_row(stock: Stock, theirs: Part, pair: Found) -> List<Text> {
   rules = stock.rules
   ours = stock.parts[pair.position]
-  against_ours = pairing.blockers(rules, ours, theirs)
-  against_theirs = pairing.blockers(rules, theirs, ours)
-  unchecked = pairing.unchecked(rules, theirs, ours)
-  var details = List<Text>()
-  for (side, positions) in [(Side.ours, against_ours), (Side.theirs, against_theirs)] {
-    // Reasons for a direction that's far from working would bury those that someone can act on.
-    if positions.size > stock.max_blockers { continue }
-    (replacement, original) = if side == :ours { (ours, theirs) } else { (theirs, ours) }
-    for i, by in rules {
-      our_value = ours.values[i]
-      their_value = theirs.values[i]
-      if positions.has(i) {
-        details.push_unique(
-          explain.unmet_needs(rules, i, our_value, their_value, side, unchecked)
-            else explain.explain(by, our_value, their_value, side)
-        )
-      } else if pairing.stands_in(rules, i, replacement, original) {
-        details.push(explain.stand_in(by, our_value, their_value, side, unchecked))
-      }
-    }
+  findings = Findings {
+    against_ours: pairing.blockers(rules, ours, theirs),
+    against_theirs: pairing.blockers(rules, theirs, ours),
+    unchecked: pairing.unchecked(rules, theirs, ours),
   }
 
   [
     theirs.number,
     ours.number,
     pair.relation.name,
-    names(rules, against_ours),
-    names(rules, against_theirs),
-    names(rules, unchecked),
-    details.join(" | "),
+    names(rules, findings.against_ours),
+    names(rules, findings.against_theirs),
+    names(rules, findings.unchecked),
+    explain.details(rules, ours, theirs, findings, stock.max_blockers).join(" | "),
   ]
 }
 

@@ -4,6 +4,7 @@
 import random { Rng }
 import ./approval_model { Drawn, Need, Note }
 import ./catalog
+import ./explain { Side }
 import ./mapping
 import ./rulebook
 
