@@ -1,4 +1,5 @@
 // The short list for a customer: one part of ours, or none, beside each of theirs.
+import csv
 import ./explain
 import ./pairing { Part, can_replace, has_approval, stand_in_count }
 import ./rule { Rule, is_waived }
@@ -7,13 +8,18 @@ import ./search { Found, Stock }
 pub const header: List<Text> = ["their_part", "our_part", "relation", "remarks"]
 
 // `found` is what the stock has for their part, in the full report's order.
-pub fn row(stock: Stock, theirs: Part, found: [Found]) -> List<Text> {
-  offer = choose(found) else return no_offer_row(theirs)
+pub fn write_offer(edit out: csv.Writer, theirs: Part, stock: read Stock?, found: [Found]) {
+  if stock is some(ours) and choose(found) is some(offer) {
+    out.write_row(offer_row(ours, theirs, offer))
+  } else {
+    out.write_row([theirs.number, "", "no_offer", ""])
+  }
+}
+
+fn offer_row(stock: Stock, theirs: Part, offer: Found) -> List<Text> {
   ours = stock.parts[offer.position]
   [theirs.number, ours.number, offer.relation.name, remarks(stock.rules, theirs, ours).join(" | ")]
 }
-
-pub fn no_offer_row(theirs: Part) -> List<Text> { [theirs.number, "", "no_offer", ""] }
 
 fn choose(found: [Found]) -> Found? {
   found.first_where(pair => pair.relation is :equivalent | :ours_replaces_theirs)

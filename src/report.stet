@@ -7,13 +7,17 @@ import ./rule { Rule }
 import ./rulebook { Rulebook }
 import ./search { Found, Stock }
 
-const header: List<Text> = [
+const full_header: List<Text> = [
   "their_part", "our_part", "relation", "ours_blocked_by", "theirs_blocked_by", "unchecked",
   "details",
 ]
 
-// The whole cross-reference, or just the part that's offered for each of theirs.
-pub type Form = full | offers
+// The whole cross-reference, or just the part that's offered for each of theirs. `write_rows` gets
+// one part of theirs and what was found for it, and no stock if its family has no rules.
+pub table Form | header: [Text] | write_rows: fn(edit csv.Writer, Part, read Stock?, [Found]) {
+  full         | full_header    | write_pairs
+  offers       | offers.header  | offers.write_offer
+}
 
 // How many of their parts have each relation as their closest.
 pub data Summary { closest: Map<Relation, Int> = Map(), unmatched: Int = 0 }
@@ -33,22 +37,16 @@ pub fn write<E>(
   }
 
   var out = csv.Writer.for_people(',', line_ending: :lf), summary = Summary {}
-  out.write_row(if form == :offers { offers.header } else { header })
+  out.write_row(form.header)
   add(out.take_text())
   for part in theirs {
-    closest = if stocks.get(part.family) is some(stock) {
-      write_matches(edit out, stock, part, form)
-    } else {
-      out.write_row(match form {
-        :full => unmatched_row(part, "there are no rules for the family \"{part.family}\"")
-        :offers => offers.no_offer_row(part)
-      })
+    stock: read Stock? = stocks.get(part.family)
+    found = stock?.find(part) else []
+    form.write_rows(edit out, part, stock, found)
 
-      none
-    }
-
-    if closest is some(relation) {
-      summary.closest.increment(relation)
+    // The closest relation counts whether or not the form lists it.
+    if found.first() is some(closest) {
+      summary.closest.increment(closest.relation)
     } else {
       summary.unmatched += 1
     }
@@ -59,16 +57,13 @@ pub fn write<E>(
   summary
 }
 
-// Returns the closest relation that it found, whether or not the form lists it.
-fn write_matches(edit out: csv.Writer, stock: Stock, theirs: Part, form: Form) -> Relation? {
-  found = stock.find(theirs)
-  match form {
-    :offers => out.write_row(offers.row(stock, theirs, found))
-    :full if found.is_empty() => out.write_row(unmatched_row(theirs, ""))
-    :full => for pair in found { out.write_row(pair_row(stock, theirs, pair)) }
+fn write_pairs(edit out: csv.Writer, theirs: Part, stock: read Stock?, found: [Found]) {
+  match stock {
+    none =>
+      out.write_row(unmatched_row(theirs, "there are no rules for the family \"{theirs.family}\""))
+    some(_) if found.is_empty() => out.write_row(unmatched_row(theirs, ""))
+    some(ours) => for pair in found { out.write_row(pair_row(ours, theirs, pair)) }
   }
-
-  found.first()?.relation
 }
 
 fn unmatched_row(theirs: Part, details: Str) -> List<Text> {
