@@ -91,7 +91,7 @@ fn pair_row(stock: Stock, theirs: Part, pair: Found) -> List<Text> {
 }
 
 fn names(rules: [Rule], positions: [Int]) -> Text {
-  positions.map(i => rules[i].attribute).join(" | ")
+  positions.map(i => rules[i].attribute[..]).join(" | ")
 }
 
 pub fn Summary.text(self) -> Text {

@@ -210,11 +210,11 @@ fn add_blockers(edit counts: List<Int>, groups: Groups, by: Rule, theirs: Value)
       == (old counts)[p] + if allows(by, ours, theirs) or allows(by, theirs, ours) { 0 } else { 1 }
   }
 
-  blocks =
-    groups.values.map(ours => by.judge(ours, theirs).blocks and by.judge(theirs, ours).blocks)
-  for p in 0..counts.size {
-    counts[p] += if blocks[groups.group_at[p]] { 1 } else { 0 }
-  }
+  blockers = groups.values.map(ours => {
+    if by.judge(ours, theirs).blocks and by.judge(theirs, ours).blocks { 1 } else { 0 }
+  })
+
+  for p in 0..counts.size { counts[p] += blockers[groups.group_at[p]] }
 }
 
 // Whether one rule keeps our part from replacing theirs, and the reverse.
