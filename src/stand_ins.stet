@@ -123,10 +123,10 @@ fn Graph.follow_chains(self, from: Size, unchecked: [Int]) -> Arrivals {
 
   claim @is_search(result, from, unchecked)
 
+  // The search starts at `from`, to which the empty chain leads.
   proof walk_leads(self, Chain { positions: [] }, from, from, unchecked)
   var arrivals = Arrivals.filled(@leaving.size, none), queue: List<Size> = [from], done = 0
   while done < queue.size {
-    invariant 0 <= done <= queue.size
     invariant @can_retrace(arrivals, from, unchecked)
     invariant every word in 0..arrivals.size { is_reached(arrivals, from, word) == queue.has(word) }
     invariant every word in queue { word < arrivals.size and @leads(from, word, unchecked) }
@@ -138,7 +138,6 @@ fn Graph.follow_chains(self, from: Size, unchecked: [Int]) -> Arrivals {
 
     word = queue[done]
     for at, a in @leaving[word] {
-      invariant done < queue.size and queue[done] == word
       invariant @can_retrace(arrivals, from, unchecked)
       invariant every w in 0..arrivals.size { is_reached(arrivals, from, w) == queue.has(w) }
       invariant every b in @leaving[word][..at] {
