@@ -1,25 +1,123 @@
 # crossref
 
-Matches two makers' parts by dimensions, tolerances and ratings. It lists which parts are
-equivalent, which replace each other in one direction only, and what blocks the near misses.
+This command is for a distributor who wants to offer its own bearings and seals in place of another
+maker's. It compares the two catalogs by dimensions, tolerances and ratings, whatever units each one
+uses. Its report says which parts are equivalent, which replace each other in one direction only,
+and what blocks the near misses.
+
+## Running it
+The command reads four files. Two are the catalogs, in CSV: theirs is the other maker's, and ours is
+the distributor's. [The mapping](#the-mapping) says where each catalog keeps each attribute.
+[The rules](#the-rules) say what a replacement has to do, such as fit within the original's
+tolerance, and which words may stand in for others, as one kind of rubber may for another.
+
+To build the command and run it on the example's files, type this in the project's folder:
 
     stet release -o out/crossref
     out/crossref --theirs example/theirs.csv --ours example/ours.csv \
       --mapping example/mapping.json --rules example/rules.json
 
-That prints [example/cross-reference.csv](example/cross-reference.csv). `--out FILE` saves it
-instead, and `--max-blockers N` lets N attributes block a near miss, in place of 1.
-`--exact-words` is for customers who accept no [stand-ins](#words-that-stand-in-for-others).
-`--offers` gives [a short list to send to a customer](#the-list-of-offers) in place of the report.
+That prints [example/cross-reference.csv](example/cross-reference.csv), and a summary on standard
+error. The report begins:
+
+    their_part,our_part,relation,ours_blocked_by,theirs_blocked_by,unchecked,details
+    R16-DD,KB-254-RS,ours_replaces_theirs,,bore | outside | width | load | speed,,
+    R16-DD,KB-254-Z,near_miss,closure,bore | outside | width | closure | load | speed,,closure: ours is ZZ and theirs is 2RS
+
+So our KB-254-RS can replace their R16-DD, but not the other way round. Our KB-254-Z is a near miss:
+neither part can replace the other, but only the closure keeps ours from doing so.
+
+- `--offers` gives [a short list to send to a customer](#the-list-of-offers) in place of the report.
+- `--out FILE` saves the report or the list, and doesn't print it.
+- `--max-blockers N` lets N attributes block a near miss's nearer direction, in place of 1.
+- `--exact-words` is for customers who accept no [stand-ins](#words-that-stand-in-for-others).
 
 The exit code is 0 if all was read, and 1 if the report was written but a cell was unreadable or a
 family had no rules, which standard error lists. It's 2 if an option or an input file can't be used,
 and 3 if the report couldn't be written.
 
-Time grows with the square of the catalogs' size. Two of 50,000 parts take 30 to 60 s and up to
-350 MB, and sizes with 16 digits, as a spreadsheet's conversions leave them, take four times as long.
+## What's proved, and what's tested
+The proofs are about comparing values. Reading the files and writing the report are only tested, so
+a cell that's misread can still lead to a wrong offer. Nor do the proofs rule out a crash. These are
+proved for all values:
+- A `fit_within` rule passes exactly when every size that the replacement may have is one that the
+  original may have, and `cover` is the reverse. A size with no tolerance passes neither. Numbers
+  are compared without rounding.
+- A missing value blocks a required rule. An optional rule is skipped, and doesn't count as passed.
+  An unreadable value always blocks.
+- An attribute gets no value, not even a default, if one of its cells has a `null` synonym or was
+  recognized as a value that isn't known. Recognizing `N/A` and its like is only tested, and so is
+  this rule for a part's family.
+- Converting an amount or a tolerance to another unit gives exactly the same quantity, by the units'
+  legal definitions in [src/si.stet](src/si.stet).
+- A rating by temperature is the straight line from each listed point to the next, and exists from
+  the first to the last. It passes only if it's no worse at every temperature that's compared,
+  including those between the listed ones.
+- A word passes for a different one exactly when a chain of the rule's approvals leads from it to
+  the original's, and none of that chain's needs is unchecked. In a substitution, all that the chain
+  needs was there in both parts, and passed. A rule with no approvals lets no word stand in.
+- Parts are equivalent exactly when each can replace the other, and a one-way replacement has the
+  right direction. An optional rule that was skipped counts against neither part.
+- Among our parts of a family, the search finds every substitution and near miss, once each, and
+  nothing else. The closest relations come first, then the fewest stand-ins, and then our catalog's
+  order decides.
+- A pair's lists of blocking attributes and of unchecked ones are exact.
+- Among our parts of a family, `--offers` chooses one exactly when one can replace theirs. It's the
+  first of those in the report's order, whatever `--max-blockers` is, and has the right relation.
+- An offer has one remark for each skipped attribute and each word of ours that stands in, and no
+  others. What the remarks say, including the approvals' notes, and their order are only tested.
+
+These are only tested:
+- **Reading numbers, units and tolerances, and working out the limits.** Random values are written
+  in each notation, with each kind of dash, space and decimal mark, and have to read back exactly.
+  The [cells that could mean two things](#cells-that-could-mean-two-things) are generated too, and
+  have to be refused, with the limit of 1 mm and 2% tried at its edge. Other unclear notations are
+  tested by examples.
+- **Telling that a cell is missing.** Each placeholder, such as `N/A`, is put in both catalogs, and
+  has to block. Some are also typed with random case and spaces, and with each of Unicode's
+  punctuation marks.
+- **Joining cells by a pattern.** With random patterns and units, each number has to keep its own
+  value and unit, or the row has to be refused. No pattern may give a value to a row with a cell
+  such as `TBD`.
+- **`N/A` and `null` synonyms.** Under each kind of default, in either catalog and in the family, no
+  part may be offered, and the run has to be as for `TBD`.
+- **Reading approvals, choosing the best chain, telling of each stand-in in `details`, and
+  `--exact-words`.** Chains are compared with a model that lists them all, and so are whole reports,
+  with all that `details` says of stand-ins. Refusals are tested by examples.
+- **The ISO 286 table.** Each entry is compared with a second copy, and most with the standard's
+  formula and its tenfold rule. Both copies were written from memory, and neither has been compared
+  with the printed standard.
+- **Reading the rules, the mapping and the catalogs, derating, sorting parts into families, and
+  writing the report or the list of offers.** Whole reports and lists are compared with a plain
+  model, for random rules, settings and cells of every kind. The rest of the wording of `details` is
+  tested by examples.
+
+Each family is checked for a required rule as the rules are read. As it runs, the program can open
+only the files that its options name, and can write only `--out`.
+
+## Limits
+You can meet each of these without a useful warning.
+- **Some cells are believed, though they may mean something else.** A deviation with no unit is
+  believed if it's within 1 mm or 2% of the size, so `500 0/-8` is 492 to 500 mm, even if the maker
+  meant µm. `0...5` ends at 5 and not at .5, and so does `0..,5` with decimal commas.
+- **Limits with a dash may be any distance apart.** So in a column of inches, the thread `3/4-16` is
+  read as the range from 0.75 to 16 in.
+- **A synonym is taken just as it's written.** Its numbers are written plainly, whatever the
+  catalog's marks are, so `"12.000"` is 12 even where the cell `12.000` is twelve thousand. A key
+  never matches if it has space around it, or differs from the cell by a no-break space.
+- **A part number is taken as it is.** So a part whose number is `NULL`, `#REF!` or `TBD` may be
+  offered.
+- **A catalog's separator is guessed.** Headings such as `d, mm` over decimal commas can fool the
+  guess, and the run then stops with "there's no column". Lone `"` marks in two rows, such as ditto
+  marks, act as quotes, and a row is lost.
+- **The [times given below](#time-and-memory) hold only where sizes repeat and few pairs are near
+  misses.** Two catalogs of 50,000 parts whose sizes rarely repeat took 179 s. With many near
+  misses, `--offers` took 105 s for 2,000 of their parts against 50,000 of ours. `--max-blockers 0`
+  can make `--offers` far faster, for the same list, and it cut that run to 0.9 s.
 
 ## The report
+The report is a CSV file with a row for each pair of parts that's worth listing.
+
 | Column | What it holds |
 |-|-|
 | `their_part`, `our_part` | The pair. Each of their parts has at least one row. |
@@ -100,10 +198,6 @@ run with exit code 2, and a message that names the family and the attribute:
 - the same `use` and `for` twice in a rule
 - a need that isn't another attribute with a rule in that family
 
-With 100 approvals, loops included, large catalogs whose sizes tell most parts apart take about as
-long as with none. Where it's mostly the words that do, or nearly every row has a long chain to tell
-of, they take about twice as long.
-
 ## The mapping
 Catalogs are CSV files in UTF-8 with a header row, separated by commas, semicolons, tabs or bars.
 For `theirs` and for `ours`, [example/mapping.json](example/mapping.json) gives the `part` number's
@@ -129,8 +223,8 @@ The family takes `column` or `patterns`, and `synonyms`. A numeric cell can hold
 | An ISO 286 class | `47 H8`, `25 h6`, `25 js6`: H, h, JS and js, in grades 4 to 13, up to 500 mm |
 | Ratings by temperature | `10 bar @ -20 to 80 C; 6 bar @ 120 C` |
 
-Units: um, mm, cm, m, thou, in, ft; N, daN, kN, kgf, lbf; Pa, kPa, bar, MPa, kgf/cm2, psi; C, F, K;
-rpm; m/s, m/min, ft/s, ft/min; g, kg, oz, lb; Nmm, Nm, lbf-in, lbf-ft; deg.
+The units are um, mm, cm, m, thou, in, ft; N, daN, kN, kgf, lbf; Pa, kPa, bar, MPa, kgf/cm2, psi;
+C, F, K; rpm; m/s, m/min, ft/s, ft/min; g, kg, oz, lb; Nmm, Nm, lbf-in, lbf-ft; deg.
 
 ### Cells that could mean two things
 Such a cell is unreadable: its part is blocked, the cell is reported, and the exit code is 1.
@@ -138,8 +232,8 @@ Such a cell is unreadable: its part is blocked, the cell is reported, and the ex
 **Deviations that may be in µm.** A length is unreadable if a deviation with no unit comes to more
 than 1 mm and also to more than 2% of the size, as in `50 0/-12` or `50 mm 0/-12`. A unit after the
 pair counts, even from a pattern, but one on the size alone doesn't. So `25 ±1`, `100 ±2`,
-`25 ±2 mm` and `25 ±10%` are read. Within that limit a deviation is in its size's unit, so
-`500 0/-8` is 492 to 500 mm. If a catalog's deviations are in µm, say so in its pattern:
+`25 ±2 mm` and `25 ±10%` are read. Within that limit a deviation is in its size's unit. If a
+catalog's deviations are in µm, say so in its pattern:
 
     "bore": {"patterns": ["{d} mm {tol} um"]}
 
@@ -153,7 +247,7 @@ or several. So `10 @ 20 ±5 C` is read, but `10 @ 20 C ±5` is unreadable, since
 temperature can't have a tolerance of its own.
 
 **Three dots.** After them, a number with a needless first zero is unreadable, as in `0...005`.
-`0...0.5` is read, and `0...5` ends at 5 and not at .5, for which you can write `0 to .5`.
+`0...0.5` and `0 to .5` are read.
 
 **Limits with a slash.** A length's are unreadable if they differ by more than 1 mm and also by more
 than 2% of the smaller, since `25.0/47.0` may be a bore and an outside diameter.
@@ -178,48 +272,11 @@ otherwise, so two catalogs can agree on it.
 A synonym matches one spelling, so `n/a` needs its own. A part whose family isn't known is compared
 with nothing, and makes the exit code 1.
 
-## What's proved, and what's tested
-The proofs are about comparing values. Reading the files and writing the report are only tested, so
-a cell that's misread can still lead to a wrong offer. Nor do the proofs rule out a crash. These are
-proved for all values:
-- A `fit_within` rule passes exactly when every size that the replacement may have is one that the
-  original may have, and `cover` is the reverse. A size with no tolerance passes neither. Numbers
-  are compared without rounding.
-- A missing value blocks a required rule. An optional rule is skipped, and doesn't count as passed.
-  An unreadable value always blocks.
-- An attribute gets no value, not even a default, if one of its cells has a `null` synonym or was
-  recognized as a value that isn't known. Recognizing `N/A` and its like is only tested, and so is
-  this rule for a part's family.
-- Converting an amount or a tolerance to another unit gives exactly the same quantity, by the units'
-  legal definitions in [src/si.stet](src/si.stet).
-- A rating by temperature is the straight line from each listed point to the next, and exists from
-  the first to the last. It passes only if it's no worse at every temperature that's compared,
-  including those between the listed ones.
-- A word passes for a different one exactly when a chain of the rule's approvals leads from it to
-  the original's, and none of that chain's needs is unchecked. In a substitution, all that the chain
-  needs was there in both parts, and passed. A rule with no approvals lets no word stand in.
-- Parts are equivalent exactly when each can replace the other, and a one-way replacement has the
-  right direction. An optional rule that was skipped counts against neither part.
-- Among our parts of a family, the search finds every substitution and near miss, once each, and
-  nothing else. The closest relations come first, then the fewest stand-ins, and then our catalog's
-  order decides.
-- A pair's lists of blocking attributes and of unchecked ones are exact.
-- Among our parts of a family, `--offers` chooses one exactly when one can replace theirs. It's the
-  first of those in the report's order, whatever `--max-blockers` is, and has the right relation.
-- An offer has one remark for each skipped attribute and each word of ours that stands in, and no
-  others. What the remarks say, including the approvals' notes, and their order are only tested.
+## Time and memory
+Time grows with the square of the catalogs' size. Within the [limits](#limits) above, two of 50,000
+parts take 30 to 60 s and up to 350 MB. Sizes with 16 digits, as a spreadsheet's conversions leave
+them, take four times as long.
 
-These are only tested:
-
-| What | How |
-|-|-|
-| Reading numbers, units and tolerances, and working out the limits | Drawn values are written in each notation, with each kind of dash, space and decimal mark, and have to read back exactly. The [cells that could mean two things](#cells-that-could-mean-two-things) are drawn too, and have to be refused, with the limit of 1 mm and 2% tried at its edge. Other unclear notations are tested by examples. |
-| Telling that a cell is missing | Each placeholder is put in both catalogs, and has to block. Some are also typed with drawn case and spaces, and with each of Unicode's punctuation marks. Any other word counts as a value, until a synonym says otherwise. |
-| Joining cells by a pattern | With drawn patterns and units, each number has to keep its own value and unit, or the row be refused. No pattern may give a value to a row with a cell such as `TBD`. |
-| `N/A` and `null` synonyms | Under each kind of default, in either catalog and in the family, no part may be offered, and the run has to be as for `TBD`. |
-| Reading approvals, choosing the best chain, telling of each stand-in in `details`, and `--exact-words` | Chains are compared with a model that lists them all, and so are whole reports, with all that `details` says of stand-ins. Refusals are tested by examples. |
-| The ISO 286 table | Each entry is compared with a second copy, and most with the standard's formula and its tenfold rule. Both copies were written from memory, and neither has been compared with the printed standard. |
-| Reading the rules, the mapping and the catalogs, derating, sorting parts into families, and writing the report or the list of offers | Whole reports and lists are compared with a plain model, for drawn rules, settings and cells of every kind. The rest of the wording of `details` is tested by examples. |
-
-Each family is checked for a required rule as the rules are read. As it runs, the program can open
-only the files that its options name, and can write only `--out`.
+With 100 approvals, loops included, large catalogs whose sizes tell most parts apart take about as
+long as with none. Where it's mostly the words that do, or nearly every row has a long chain to tell
+of, they take about twice as long.
