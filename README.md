@@ -24,12 +24,13 @@ error. The report begins:
     R16-DD,KB-254-RS,ours_replaces_theirs,,bore | outside | width | load | speed,,
     R16-DD,KB-254-Z,near_miss,closure,bore | outside | width | closure | load | speed,,closure: ours is ZZ and theirs is 2RS
 
-So our KB-254-RS can replace their R16-DD, but not the other way round. Our KB-254-Z is a near miss:
-neither part can replace the other, but only the closure keeps ours from doing so.
+So our KB-254-RS can replace their R16-DD, but not the other way round. Our KB-254-Z is a near miss.
+That means that neither part can replace the other, but one direction is blocked by a single
+attribute, which here is the closure.
 
 - `--offers` gives [a short list to send to a customer](#the-list-of-offers) in place of the report.
 - `--out FILE` saves the report or the list, and doesn't print it.
-- `--max-blockers N` lets N attributes block a near miss's nearer direction, in place of 1.
+- `--max-blockers N` lets up to N attributes block that direction of a near miss, in place of 1.
 - `--exact-words` is for customers who accept no [stand-ins](#words-that-stand-in-for-others).
 
 The exit code is 0 if all was read, and 1 if the report was written but a cell was unreadable or a
